@@ -1,0 +1,26 @@
+# Notes
+
+## Open questions
+SPEC.md is a short brief. These answers were chosen here, and the owner may want others.
+
+- **Is the old routine like the real one?** None was given, so legacy/valuation.py was written from
+  the brief: one moving average for everything, whatever the sign of the count.
+- **What does a sale cost before its goods arrive?** The item's last average cost, or the latest
+  delivery's unit cost if all of that delivery went to settle earlier sales. It's zero if the item has
+  never been delivered.
+- **Who bears a supplier's credit that differs from the average cost?** The cost of goods gone. The
+  goods leave at the average, so a return doesn't change what the rest are worth.
+- **Can more be returned than is in stock?** Yes, since its delivery may not be entered yet. The excess
+  waits in the same queue as the provisional sales, and counts as one of them.
+- **How much of a late freight bill belongs to the stock?** The share of its delivery's units that are
+  still on the shelf, taking goods to leave oldest first. The rest is a cost of goods gone.
+- **Can a freight bill come before its delivery?** No. The brief only has late ones, so it's refused.
+
+## Rules that must always hold
+1. Money spent equals stock value plus the cost of goods gone, to the cent, after every movement.
+2. An item with no stock and no unsettled sales has no value.
+3. Each delivery settles the oldest provisional sales first, and nothing is shelved while one waits.
+4. Goods on the shelf are never worth less than nothing, and a delivery into negative stock is shelved
+   at its own unit cost.
+5. The movement reported as an item's first divergence is the first after which the valuations differ.
+6. Nothing that the old routine answers changes the new valuation.
