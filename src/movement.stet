@@ -1,0 +1,16 @@
+// The things that can happen to an item's stock.
+
+pub type Money = Decimal(2)
+pub type Amount = Money where it >= 0, "can't be negative"
+pub type Quantity = Int where it >= 1, "must be at least 1"
+
+// Each amount is for the whole movement, and not for one unit. A reference is a delivery's number,
+// such as the one on its delivery note, and is empty if it has none.
+pub type Movement =
+  | delivery(quantity: Quantity, cost: Amount, reference: Text)
+  | sale(quantity: Quantity)
+  | supplier_return(quantity: Quantity, credit: Amount)
+  | freight(bill: Amount, reference: Text)
+
+// What a valuation says about an item after some movement.
+pub data Books { quantity: Int = 0, stock_value: Money = 0, goods_gone: Money = 0 }
