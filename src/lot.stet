@@ -1,0 +1,46 @@
+// Some units of an item, and what they cost together. A unit cost is never stored, since rounding
+// it would lose cents.
+import ./movement { Amount }
+
+pub type Count = Int where it >= 0
+
+pub data Lot { quantity: Count = 0, cost: Amount = 0 }
+
+// Removes some units, with their share of the cost to the nearest cent, and returns them.
+pub fn Lot.split_off(edit self, quantity: Count) -> Lot {
+  require quantity <= @quantity
+
+  claim result.quantity == quantity and @quantity == old @quantity - quantity
+  claim result.cost + @cost == old @cost
+  claim is_share(result, old self)
+  claim if quantity > 0 and @quantity == 0 { @cost == 0 }
+
+  if quantity == 0 { return Lot {} }
+  cost = @cost.mul_div(quantity, @quantity, :half_up) else never
+  @quantity -= quantity
+  @cost -= cost
+  Lot { quantity, cost }
+}
+
+// Returns none if the total doesn't fit.
+pub fn Lot.checked_add(self, other: Lot) -> Lot? {
+  Lot {
+    quantity: try @quantity.checked_add(other.quantity),
+    cost: try @cost.checked_add(other.cost),
+  }
+}
+
+// The part costs what its units do at the whole's average, to within half a cent.
+pub spec fn is_share(part: Lot, whole: Lot) -> Bool {
+  error = part.cost.units * whole.quantity - whole.cost.units * part.quantity
+  -whole.quantity <= 2 * error <= whole.quantity and if part.quantity == 0 { part.cost == 0 }
+}
+
+test "the last units take the cents that are left" {
+  var lot = Lot { quantity: 3, cost: 10 }
+  expect lot.split_off(0) == Lot {}
+  expect lot.split_off(1).cost == 3.33
+  expect lot.split_off(1).cost == 3.34
+  expect lot.split_off(1).cost == 3.33
+  expect lot == Lot {}
+}

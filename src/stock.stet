@@ -1,0 +1,163 @@
+// One item's stock at average cost. Goods that leave before their delivery is entered are costed
+// provisionally, and corrected when it arrives.
+import ./lot { Count, Lot }
+import ./movement { Amount, Money, Quantity }
+
+// Goods that left on some line of the list, and are waiting for their delivery.
+pub data Provisional { line: Int, goods: Lot }
+
+// A delivery's correction to some or all of a provisional sale.
+pub data Settlement { line: Int, quantity: Count, provisional_cost: Amount, actual_cost: Amount }
+
+pub table Refusal | message: Str {
+  too_large       | "the figures are too large to count"
+}
+
+pub type Stock {
+  pub readonly shelf: Lot = Lot {},
+  pub readonly unsettled: Deque<Provisional> = Deque(),  // The oldest is first.
+  pub readonly shortfall: Lot = Lot {},                  // This is the total of `unsettled`.
+
+  // Its average prices a sale from an empty shelf. It's empty until the first delivery.
+  last_known: Lot = Lot {},
+}
+  claim @shortfall.quantity == @unsettled.items().sum(sale => sale.goods.quantity)
+  claim @shortfall.cost == @unsettled.items().sum(sale => sale.goods.cost)
+  claim every sale in @unsettled.items() { sale.goods.quantity > 0 }
+  claim if @shelf.quantity == 0 { @shelf.cost == 0 }
+
+  // Nothing is shelved while a sale is waiting.
+  claim @shelf.quantity == 0 or @unsettled.is_empty()
+
+pub fn Stock.new() -> Stock { Stock {} }
+
+pub fn Stock.quantity(self) -> Int { @shelf.quantity - @shortfall.quantity }
+
+// While sales are unsettled, this is minus their provisional cost.
+pub fn Stock.value(self) -> Money {
+  // An item with no stock and no unsettled sales has no value.
+  claim if @shelf.quantity == 0 and @unsettled.is_empty() { result == 0 }
+
+  @shelf.cost - @shortfall.cost
+}
+
+pub fn Settlement.correction(self) -> Money { @actual_cost - @provisional_cost }
+
+// Takes goods out at the average cost, and returns what they cost.
+pub fn Stock.remove(edit self, line: Int, quantity: Quantity) -> Amount {
+  claim if fails { identical(self, old self) }
+  claim if succeeds { @value() == old @value() - result }
+  claim if succeeds { @quantity() == old @quantity() - quantity }
+
+  // What the shelf can't cover joins the back of the queue.
+  claim if succeeds {
+    if quantity <= old @shelf.quantity {
+      @unsettled.items() == old @unsettled.items()
+    } else {
+      @unsettled.items().last() is some(newest)
+        and newest.line == line
+        and @unsettled.items() == old @unsettled.items() + [newest]
+    }
+  }
+
+  average = if @shelf.quantity > 0 { @shelf } else { @last_known }
+  cost = cost_at_average(quantity, average)
+
+  var shelf = @shelf
+  in_stock = shelf.split_off(min(quantity, shelf.quantity))
+  missing = Lot { quantity: quantity - in_stock.quantity, cost: cost - in_stock.cost }
+  @shortfall = @shortfall.checked_add(missing) else fail Refusal.too_large
+  if missing.quantity > 0 { @unsettled.push_back(Provisional { line, goods: missing }) }
+  @last_known = average
+  @shelf = shelf
+  cost
+}
+
+fn cost_at_average(quantity: Quantity, average: Lot) -> Amount {
+  if average.quantity == 0 { return 0 }
+  average.cost.mul_div(quantity, average.quantity, :half_up) else fail Refusal.too_large
+}
+
+// Settles the oldest provisional sales at the delivery's own cost, and shelves what's left of it.
+pub fn Stock.receive(edit self, quantity: Quantity, cost: Amount) -> List<Settlement> {
+  claim if fails { identical(self, old self) }
+  claim if succeeds { @value() + total_correction(result) == old @value() + cost }
+  claim if succeeds { @quantity() == old @quantity() + quantity }
+  claim if succeeds {
+    settles_oldest_first(old @unsettled.items(), result, @unsettled.items())
+  }
+
+  // However wrong the provisional costs were, they don't leak into the goods that are shelved.
+  claim if succeeds and old @quantity() <= 0 { lot.is_share(@shelf, Lot { quantity, cost }) }
+
+  delivery = Lot { quantity, cost }
+  var surplus = copy delivery
+  needed = surplus.split_off(min(quantity, @shortfall.quantity))
+  shelf = @shelf.checked_add(surplus) else fail Refusal.too_large
+
+  settlements = @settle(needed)
+  @last_known = delivery
+  @shelf = shelf
+  settlements
+}
+
+fn Stock.settle(edit self, goods: Lot) -> List<Settlement> {
+  require goods.quantity <= @shortfall.quantity, goods.quantity > 0 or goods.cost == 0
+
+  claim @shelf == old @shelf
+  claim @shortfall.quantity == old @shortfall.quantity - goods.quantity
+  claim total_correction(result) == goods.cost - (old @shortfall.cost - @shortfall.cost)
+  claim settles_oldest_first(old @unsettled.items(), result, @unsettled.items())
+
+  var left = copy goods, settlements = List<Settlement>()
+  while left.quantity > 0 {
+    invariant left.quantity > 0 or left.cost == 0
+    invariant @shortfall.quantity - left.quantity == old @shortfall.quantity - goods.quantity
+    invariant total_correction(settlements)
+      == goods.cost - left.cost - (old @shortfall.cost - @shortfall.cost)
+    invariant settles_oldest_first(old @unsettled.items(), settlements, @unsettled.items())
+    invariant left.quantity == 0 or settlements.size + @unsettled.size == old @unsettled.size
+
+    var oldest = @unsettled.pop_front() else panic("the shortfall is made of unsettled sales")
+    quantity = min(left.quantity, oldest.goods.quantity)
+    provisional_cost = oldest.goods.split_off(quantity).cost
+    actual_cost = left.split_off(quantity).cost
+    settlements.push(Settlement { line: oldest.line, quantity, provisional_cost, actual_cost })
+
+    @shortfall.quantity -= quantity
+    @shortfall.cost -= provisional_cost
+    if oldest.goods.quantity > 0 { @unsettled.push_front(oldest) }
+  }
+
+  settlements
+}
+
+pub spec fn total_correction(settlements: [Settlement]) -> Money {
+  settlements.sum(settlement => settlement.actual_cost - settlement.provisional_cost)
+}
+
+// The settlements clear sales from the front of the queue, and then perhaps part of one more. The
+// rest wait as they were.
+spec fn settles_oldest_first(
+  before: [Provisional],
+  settlements: [Settlement],
+  after: [Provisional],
+) -> Bool {
+  cleared = before.size - after.size
+  0 <= cleared <= settlements.size <= min(cleared + 1, before.size)
+    and every i in 0..cleared { accounts_for(settlements[i], before[i], Lot {}) }
+    and every i, sale in after {
+      if cleared + i < settlements.size {
+        sale.line == before[cleared].line
+          and accounts_for(settlements[cleared], before[cleared], sale.goods)
+      } else {
+        sale == before[cleared + i]
+      }
+    }
+}
+
+spec fn accounts_for(settlement: Settlement, sale: Provisional, still_waiting: Lot) -> Bool {
+  settlement.line == sale.line
+    and settlement.quantity + still_waiting.quantity == sale.goods.quantity
+    and settlement.provisional_cost + still_waiting.cost == sale.goods.cost
+}

@@ -1,0 +1,56 @@
+fn stocked(quantity: Quantity, cost: Amount) -> Stock {
+  var stock = Stock()
+  _ = stock.receive(quantity, cost)
+  stock
+}
+
+test "a sale from stock costs the average" {
+  var stock = stocked(10, 20)
+  expect stock.receive(10, 40).is_empty()
+  expect stock.remove(3, 5) == 15
+  expect stock.quantity() == 15 and stock.value() == 45
+}
+
+test "a sale beyond the stock is costed at the last average, and corrected by the delivery" {
+  var stock = stocked(10, 20)
+  expect stock.remove(2, 110) == 220
+  expect stock.quantity() == -100 and stock.value() == -200
+  expect stock.receive(101, 303)
+    == [Settlement { line: 2, quantity: 100, provisional_cost: 200, actual_cost: 300 }]
+  expect stock.quantity() == 1 and stock.value() == 3
+}
+
+test "a sale before any delivery costs nothing until it's settled" {
+  var stock = Stock()
+  expect stock.remove(1, 4) == 0
+  expect stock.receive(4, 10)
+    == [Settlement { line: 1, quantity: 4, provisional_cost: 0, actual_cost: 10 }]
+  expect stock.quantity() == 0 and stock.value() == 0
+}
+
+test "short deliveries settle the oldest sales first" {
+  var stock = stocked(1, 2)
+  expect stock.remove(2, 4) == 8
+  expect stock.remove(3, 5) == 10
+  expect stock.receive(4, 12) == [
+    Settlement { line: 2, quantity: 3, provisional_cost: 6, actual_cost: 9 },
+    Settlement { line: 3, quantity: 1, provisional_cost: 2, actual_cost: 3 },
+  ]
+
+  expect stock.remove(5, 1) == 3  // The latest delivery is now the best guess.
+  expect stock.receive(5, 25) == [
+    Settlement { line: 3, quantity: 4, provisional_cost: 8, actual_cost: 20 },
+    Settlement { line: 5, quantity: 1, provisional_cost: 3, actual_cost: 5 },
+  ]
+  expect stock.quantity() == 0 and stock.value() == 0
+}
+
+test "figures that don't fit are refused" {
+  var stock = stocked(1, 90_000_000_000_000_000)
+  expect stock.receive(1, 90_000_000_000_000_000) fails :too_large
+  expect stock.receive(Int.max_value(), 0) fails :too_large
+  expect stock.remove(2, 2) fails :too_large
+  _ = stock.remove(2, 1)
+  _ = stock.remove(3, 1)
+  expect stock.remove(4, 1) fails :too_large
+}
