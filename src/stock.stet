@@ -9,9 +9,14 @@ pub data Provisional { line: Int, goods: Lot }
 // A delivery's correction to some or all of a provisional sale.
 pub data Settlement { line: Int, quantity: Count, provisional_cost: Amount, actual_cost: Amount }
 
-pub table Refusal | message: Str {
-  too_large       | "the figures are too large to count"
+pub table Refusal    | message: Str {
+  too_large          | "the figures are too large to count"
+  unknown_delivery   | "no earlier delivery of this item has that reference"
+  ambiguous_delivery | "more than one delivery of this item has that reference"
 }
+
+// What a reference names. `received` counts the item's units up to the end of that delivery.
+type Named = one(quantity: Quantity, received: Count) | several
 
 pub type Stock {
   pub readonly shelf: Lot = Lot {},
@@ -20,11 +25,18 @@ pub type Stock {
 
   // Its average prices a sale from an empty shelf. It's empty until the first delivery.
   last_known: Lot = Lot {},
+
+  // These let a freight bill find out how much of its delivery is left.
+  received: Count = 0,
+  deliveries: Map<Text, Named> = Map(),
 }
   claim @shortfall.quantity == @unsettled.items().sum(sale => sale.goods.quantity)
   claim @shortfall.cost == @unsettled.items().sum(sale => sale.goods.cost)
   claim every sale in @unsettled.items() { sale.goods.quantity > 0 }
   claim if @shelf.quantity == 0 { @shelf.cost == 0 }
+  claim every _, named in @deliveries {
+    if named is :one(_, received) { received <= @received }
+  }
 
   // Nothing is shelved while a sale is waiting.
   claim @shelf.quantity == 0 or @unsettled.is_empty()
@@ -79,7 +91,12 @@ fn cost_at_average(quantity: Quantity, average: Lot) -> Amount {
 }
 
 // Settles the oldest provisional sales at the delivery's own cost, and shelves what's left of it.
-pub fn Stock.receive(edit self, quantity: Quantity, cost: Amount) -> List<Settlement> {
+pub fn Stock.receive(
+  edit self,
+  quantity: Quantity,
+  cost: Amount,
+  reference: Str = "",
+) -> List<Settlement> {
   claim if fails { identical(self, old self) }
   claim if succeeds { @value() + total_correction(result) == old @value() + cost }
   claim if succeeds { @quantity() == old @quantity() + quantity }
@@ -90,6 +107,7 @@ pub fn Stock.receive(edit self, quantity: Quantity, cost: Amount) -> List<Settle
   // However wrong the provisional costs were, they don't leak into the goods that are shelved.
   claim if succeeds and old @quantity() <= 0 { lot.is_share(@shelf, Lot { quantity, cost }) }
 
+  received = @received.checked_add(quantity) else fail Refusal.too_large
   delivery = Lot { quantity, cost }
   var surplus = copy delivery
   needed = surplus.split_off(min(quantity, @shortfall.quantity))
@@ -98,13 +116,42 @@ pub fn Stock.receive(edit self, quantity: Quantity, cost: Amount) -> List<Settle
   settlements = @settle(needed)
   @last_known = delivery
   @shelf = shelf
+  @received = received
+  if not reference.is_empty() {
+    @deliveries[reference] = if @deliveries.has(reference) {
+      :several
+    } else {
+      :one(quantity, received)
+    }
+  }
+
   settlements
+}
+
+// Adds to the stock the share of a freight bill that's for goods still on the shelf, and returns
+// the rest.
+pub fn Stock.add_freight(edit self, bill: Amount, reference: Str) -> Amount {
+  claim if fails { identical(self, old self) }
+  claim if succeeds { @value() + result == old @value() + bill }
+  claim @quantity() == old @quantity() and @unsettled.items() == old @unsettled.items()
+
+  named = @deliveries.get(reference) else fail Refusal.unknown_delivery
+  :one(quantity, received) = named else fail Refusal.ambiguous_delivery
+
+  // Goods are taken to leave oldest first, so the shelf holds the later deliveries before this one.
+  received_since = @received - received
+  on_shelf = (@shelf.quantity - received_since).clamp(0, quantity)
+
+  var freight = Lot { quantity, cost: bill }
+  share = freight.split_off(on_shelf).cost
+  @shelf.cost = @shelf.cost.checked_add(share) else fail Refusal.too_large
+  freight.cost
 }
 
 fn Stock.settle(edit self, goods: Lot) -> List<Settlement> {
   require goods.quantity <= @shortfall.quantity, goods.quantity > 0 or goods.cost == 0
 
-  claim @shelf == old @shelf
+  claim identical(self, Stock { ..old self, unsettled: @unsettled, shortfall: @shortfall })
   claim @shortfall.quantity == old @shortfall.quantity - goods.quantity
   claim total_correction(result) == goods.cost - (old @shortfall.cost - @shortfall.cost)
   claim settles_oldest_first(old @unsettled.items(), result, @unsettled.items())

@@ -1,6 +1,6 @@
 fn stocked(quantity: Quantity, cost: Amount) -> Stock {
   var stock = Stock()
-  _ = stock.receive(quantity, cost)
+  _ = stock.receive(quantity, cost, "A")
   stock
 }
 
@@ -45,10 +45,37 @@ test "short deliveries settle the oldest sales first" {
   expect stock.quantity() == 0 and stock.value() == 0
 }
 
+test "freight is shared between the units that are left and those that have gone" {
+  var stock = stocked(10, 20)
+  expect stock.add_freight(10, "A") == 0 and stock.value() == 30
+  _ = stock.remove(3, 6)
+  expect stock.add_freight(5, "A") == 3 and stock.value() == 14
+  _ = stock.remove(5, 4 + each(0, 3))
+  before = stock.value()
+  expect stock.add_freight(5, "A") == 5 and stock.value() == before
+}
+
+test "freight isn't loaded onto another delivery's goods" {
+  var stock = stocked(10, 20)
+  _ = stock.remove(2, 12)
+  _ = stock.receive(10, 30, "B")
+  expect stock.add_freight(5, "A") == 5 and stock.value() == 24
+  expect stock.add_freight(5, "B") == 1 and stock.value() == 28
+}
+
+test "a freight bill has to name exactly one delivery" {
+  var stock = stocked(10, 20)
+  _ = stock.receive(1, 2)
+  expect stock.add_freight(5, each("B", "")) fails :unknown_delivery
+  _ = stock.receive(1, 2, "A")
+  expect stock.add_freight(5, "A") fails :ambiguous_delivery
+}
+
 test "figures that don't fit are refused" {
   var stock = stocked(1, 90_000_000_000_000_000)
   expect stock.receive(1, 90_000_000_000_000_000) fails :too_large
   expect stock.receive(Int.max_value(), 0) fails :too_large
+  expect stock.add_freight(90_000_000_000_000_000, "A") fails :too_large
   expect stock.remove(2, 2) fails :too_large
   _ = stock.remove(2, 1)
   _ = stock.remove(3, 1)
