@@ -12,5 +12,8 @@ pub type Movement =
   | supplier_return(quantity: Quantity, credit: Amount)
   | freight(bill: Amount, reference: Text)
 
+// A movement, and the line of the list that it's on.
+pub data Entry { line: Int, movement: Movement }
+
 // What a valuation says about an item after some movement.
 pub data Books { quantity: Int = 0, stock_value: Money = 0, goods_gone: Money = 0 }

@@ -1,0 +1,126 @@
+// The new valuation, which takes an item's movements through a Stock and keeps its books.
+import ./movement { Books, Entry, Money, Movement }
+import ./stock { Refusal, Settlement, Stock }
+
+// The books after a movement, and the provisional sales that it corrected.
+pub data Step { books: Books, money_spent: Money, settlements: List<Settlement> }
+
+pub data Refused { line: Int, reason: Refusal }
+
+// Returns a step for each of one item's entries.
+pub fn value(entries: [Entry]) -> List<Step> {
+  claim if succeeds { result.size == entries.size }
+  claim if succeeds {
+    every at, step in result { is_balanced(step, entries[..at + 1]) }
+  }
+
+  // An item with no stock has no value, and goods on the shelf are never worth less than nothing.
+  claim if succeeds {
+    every step in result { has_sensible_value(step.books) }
+  }
+
+  var account = Account {}, steps = List<Step>()
+  for done, entry in entries {
+    invariant steps.size == done
+    invariant account.stock.quantity() == entries[..done].sum(e => units_added(e.movement))
+    invariant account.money_spent == entries[..done].sum(e => money_paid(e.movement))
+    invariant account.is_balanced()
+    invariant every at, step in steps { is_balanced(step, entries[..at + 1]) }
+    invariant every step in steps { has_sensible_value(step.books) }
+
+    step = account.post(entry) catch reason { fail Refused { line: entry.line, reason } }
+    steps.push(step)
+  }
+
+  steps
+}
+
+// The three sums of money are kept separately. None is worked out from the other two.
+type Account { stock: Stock = Stock(), money_spent: Money = 0, goods_gone: Money = 0 }
+
+spec fn Account.is_balanced(self) -> Bool { @money_spent == @stock.value() + @goods_gone }
+
+// After a failure, the account mustn't be used.
+fn Account.post(edit self, entry: Entry) -> Step {
+  claim if succeeds {
+    @stock.quantity() == old @stock.quantity() + units_added(entry.movement)
+      and @money_spent == old @money_spent + money_paid(entry.movement)
+  }
+
+  claim if succeeds and (old self).is_balanced() { @is_balanced() }
+  claim if succeeds {
+    result.money_spent == @money_spent
+      and result.books.goods_gone == @goods_gone
+      and result.books.quantity == @stock.quantity()
+      and result.books.stock_value == @stock.value()
+  }
+
+  claim if succeeds { has_sensible_value(result.books) }
+
+  var settlements = List<Settlement>()
+  match entry.movement {
+    :delivery(quantity, cost, reference) => {
+      settlements = @stock.receive(quantity, cost, reference)
+      @book(spent: cost, gone: settlements.sum(settlement => settlement.correction()))
+    }
+    :sale(quantity) => {
+      cost = @stock.remove(entry.line, quantity)
+      @book(spent: 0, gone: cost)
+    }
+    :supplier_return(quantity, credit) => {
+      cost = @stock.remove(entry.line, quantity)
+      @book(spent: -credit, gone: cost - credit)
+    }
+    :freight(bill, reference) => {
+      for_goods_gone = @stock.add_freight(bill, reference)
+      @book(spent: bill, gone: for_goods_gone)
+    }
+  }
+
+  books = Books {
+    quantity: @stock.quantity(),
+    stock_value: @stock.value(),
+    goods_gone: @goods_gone,
+  }
+
+  Step { books, money_spent: @money_spent, settlements }
+}
+
+fn Account.book(edit self, spent: Money, gone: Money) {
+  @money_spent = @money_spent.checked_add(spent) else fail Refusal.too_large
+  @goods_gone = @goods_gone.checked_add(gone) else fail Refusal.too_large
+}
+
+// The step has the count and the spending that these entries add up to, and accounts for every
+// cent.
+pub spec fn is_balanced(step: Step, entries: [Entry]) -> Bool {
+  step.books.quantity == entries.sum(entry => units_added(entry.movement))
+    and step.money_spent == entries.sum(entry => money_paid(entry.movement))
+    and step.money_spent == step.books.stock_value + step.books.goods_gone
+}
+
+pub spec fn has_sensible_value(books: Books) -> Bool {
+  if books.quantity == 0 {
+    books.stock_value == 0
+  } else if books.quantity > 0 {
+    books.stock_value >= 0
+  } else {
+    books.stock_value <= 0
+  }
+}
+
+spec fn units_added(movement: Movement) -> Int {
+  match movement {
+    :delivery(quantity, _, _) => quantity
+    :sale(quantity) | :supplier_return(quantity, _) => -quantity
+    :freight(_, _) => 0
+  }
+}
+
+spec fn money_paid(movement: Movement) -> Money {
+  match movement {
+    :delivery(_, amount, _) | :freight(amount, _) => amount
+    :supplier_return(_, credit) => -credit
+    :sale(_) => 0
+  }
+}

@@ -1,0 +1,178 @@
+import ./old_routine { OldRoutine }
+
+fn steps_of(movements: [Movement]) -> List<Step> {
+  value(List.filled_by(movements.size, at => Entry { line: at + 1, movement: movements[at] }))
+}
+
+fn final_books(movements: [Movement]) -> Books? { steps_of(movements).last()?.books }
+
+test "a delivery into negative stock is shelved at its own cost" {
+  expect final_books([:delivery(10, 20, ""), :sale(110), :delivery(101, 303, "")])
+    == Books { quantity: 1, stock_value: 3, goods_gone: 320 }
+}
+
+test "a return leaves at the average, and the goods gone bear what isn't credited" {
+  expect final_books([:delivery(10, 20, ""), :supplier_return(5, 9)])
+    == Books { quantity: 5, stock_value: 10, goods_gone: 1 }
+  expect final_books([:delivery(10, 20, ""), :supplier_return(10, 25)]) == Books { goods_gone: -5 }
+}
+
+test "a return entered before its delivery is settled like a sale" {
+  expect final_books([:supplier_return(2, 6), :delivery(10, 30, "")])
+    == Books { quantity: 8, stock_value: 24 }
+}
+
+test "a refusal names its line" {
+  huge: Movement = :delivery(1, 90_000_000_000_000_000, "")
+  expect steps_of([huge, :sale(1), huge]) fails Refused { line: 3, reason: :too_large }
+  expect steps_of([:freight(1, "A"), :delivery(1, 1, "A")]) fails Refused {
+    line: 1,
+    reason: :unknown_delivery,
+  }
+}
+
+test "any movements are valued or refused, with no panic" (movements: List<Movement>) {
+  _ = steps_of(movements) catch _ { return }
+}
+
+// Small numbers make the count cross zero often.
+type Few = Int where 1 <= it <= 9
+type Cents = Int where 0 <= it <= 5000
+type Event = buy(Few, Cents) | sell(Few) | send_back(Few, Cents) | bill(which: u8, Cents)
+
+// The rules of README.md in whole cents, with a list item for each unit on the shelf.
+type Model {
+  shelf: List<Int> = [],  // Each unit's delivery, with the oldest first.
+  shelf_cents: Int = 0,
+  waiting: List<(Int, Int, Int)> = [],  // Each sale's line, units and cents.
+  average: (Int, Int) = (0, 1),         // Cents, and the units that they bought.
+  deliveries: List<Int> = [],           // The units in each.
+  gone: Int = 0,
+}
+
+fn nearest(cents: Int, part: Int, whole: Int) -> Int { (2 * cents * part + whole) / (2 * whole) }
+
+fn Model.take_out(edit self, line: Int, units: Int) {
+  if @shelf.size > 0 { @average = (@shelf_cents, @shelf.size) }
+  cents = nearest(@average.0, units, @average.1)
+  @gone += cents
+  if units <= @shelf.size {
+    @shelf.remove_range(0, units)
+    @shelf_cents -= cents
+  } else {
+    @waiting.push((line, units - @shelf.size, cents - @shelf_cents))
+    @shelf.clear()
+    @shelf_cents = 0
+  }
+}
+
+// Returns the line and the units of each sale that it settles.
+fn Model.buy(edit self, units: Int, cents: Int) -> List<(Int, Int)> {
+  needed = min(units, @waiting.sum(sale => sale.1))
+  shelved_cents = cents - nearest(cents, needed, units)
+  for _ in needed..units { @shelf.push(@deliveries.size) }
+  @shelf_cents += shelved_cents
+  @gone += cents - shelved_cents
+  @deliveries.push(units)
+  @average = (cents, units)
+
+  var settled = List<(Int, Int)>()
+  for edit sale in @waiting {
+    covered = min(sale.1, needed - settled.sum(earlier => earlier.1))
+    if covered == 0 { break }
+    guessed = nearest(sale.2, covered, sale.1)
+    @gone -= guessed
+    settled.push((sale.0, covered))
+    sale = (sale.0, sale.1 - covered, sale.2 - guessed)
+  }
+
+  @waiting.retain(sale => sale.1 > 0)
+  settled
+}
+
+fn Model.bill(edit self, delivery: Int, cents: Int) {
+  kept = nearest(cents, @shelf.count(unit => unit == delivery), @deliveries[delivery])
+  @shelf_cents += kept
+  @gone += cents - kept
+}
+
+fn Model.books(self) -> Books {
+  Books {
+    quantity: @shelf.size - @waiting.sum(sale => sale.1),
+    stock_value: Money.units(@shelf_cents - @waiting.sum(sale => sale.2)),
+    goods_gone: Money.units(@gone),
+  }
+}
+
+test "matches a simple model" (events: List<Event>) {
+  var model = Model {}, movements = List<Movement>(), expected = List<(Books, List<(Int, Int)>)>()
+  for event in events {
+    line = movements.size + 1
+    var settled = List<(Int, Int)>()
+    match event {
+      :buy(units, cents) => {
+        movements.push(:delivery(units, Money.units(cents), "D{model.deliveries.size}"))
+        settled = model.buy(units, cents)
+      }
+      :sell(units) => {
+        movements.push(:sale(units))
+        model.take_out(line, units)
+      }
+      :send_back(units, cents) => {
+        movements.push(:supplier_return(units, Money.units(cents)))
+        model.take_out(line, units)
+        model.gone -= cents
+      }
+      :bill(which, cents) => {
+        if model.deliveries.is_empty() { continue }
+        delivery = Int(which) % model.deliveries.size
+        movements.push(:freight(Money.units(cents), "D{delivery}"))
+        model.bill(delivery, cents)
+      }
+    }
+
+    expected.push((model.books(), settled))
+  }
+
+  expect expected == steps_of(movements).map(step => {
+    (step.books, step.settlements.map(settlement => (settlement.line, Int(settlement.quantity))))
+  })
+}
+
+type Trade = buy(Few, price: Cents) | sell(Few)
+
+test "a unit cost is never outside the prices that were paid" (trades: List<Trade>) {
+  var movements = List<Movement>(), prices = List<Int>()
+  for trade in trades {
+    match trade {
+      :buy(units, price) => {
+        movements.push(:delivery(units, Money.units(units * price), ""))
+        prices.push(price)
+      }
+      :sell(units) => movements.push(:sale(units))
+    }
+
+    books = final_books(movements) else panic("there's a movement")
+    if books.quantity <= 0 { continue }
+    expect prices.any(price => price * books.quantity <= books.stock_value.units)
+    expect prices.any(price => price * books.quantity >= books.stock_value.units)
+  }
+}
+
+test "the old routine agrees to the cent until something is oversold" (trades: List<Trade>) {
+  var movements = List<Movement>(), on_hand = 0
+  for trade in trades {
+    match trade {
+      :buy(units, cents) => {
+        movements.push(:delivery(units, Money.units(cents), ""))
+        on_hand += units
+      }
+      :sell(units) => if units <= on_hand {
+        movements.push(:sale(units))
+        on_hand -= units
+      }
+    }
+  }
+
+  expect steps_of(movements).map(step => step.books) == OldRoutine.value(movements)
+}
