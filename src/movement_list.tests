@@ -1,0 +1,58 @@
+const header = "item,kind,quantity,amount,reference\n"
+
+test "each item gets its own entries, with their lines" {
+  items = read(
+    header + """
+      rice,delivery,10,20.50,D1
+      oil,sale,3,,
+
+      rice,return,2,4,
+      ,,,,
+      rice,freight,,1.5,D1
+      """
+  )
+
+  expect items.keys() == ["rice", "oil"]
+  expect items.get("oil") == [Entry { line: 3, movement: :sale(3) }]
+  expect items.get("rice") == [
+    Entry { line: 2, movement: :delivery(10, 20.50, "D1") },
+    Entry { line: 5, movement: :supplier_return(2, 4) },
+    Entry { line: 7, movement: :freight(1.50, "D1") },
+  ]
+}
+
+test "columns are found by name, and spaces and other columns are ignored" {
+  items = read("Date, Amount, Quantity, Kind, Item\r\n2027-01-04, , 3, sale, oil \r\n")
+  expect items.get("oil") == [Entry { line: 2, movement: :sale(3) }]
+}
+
+test "a header alone has no items, and a missing column is refused" {
+  expect read(header).is_empty()
+  expect read("") fails BadLine { line: 1, message: "the header has no item column" }
+  expect read("item,kind,quantity") fails BadLine { message: "the header has no amount column", .. }
+}
+
+test "a row has to have just the numbers that its kind takes" {
+  row = each(
+    "rice,delivery,1,,",
+    "rice,delivery,,1,",
+    "rice,sale,1,5,",
+    "rice,sale,,,",
+    "rice,return,1,,",
+    "rice,freight,1,5,D1",
+    "rice,freight,,5,",
+  )
+  expect read(header + row) fails BadLine { line: 2, .. }
+}
+
+test "a bad cell is refused, and never rounded" {
+  expect read(header + " ,sale,1,,") fails csv.RecordError { line: 2, column: "item", .. }
+  expect read(header + "rice,theft,1,,") fails csv.RecordError { column: "kind", .. }
+  expect read(
+    header + "rice,sale,{each("0", "-1", "1.5", "9223372036854775808")},,"
+  ) fails csv.RecordError { column: "quantity", .. }
+  expect read(
+    header + "rice,delivery,1,{each("-1", "1.005", "$2", "1e30")},"
+  ) fails csv.RecordError { column: "amount", .. }
+  expect read(header + "rice,delivery,1,1,000.00,D1") fails csv.ParseError { line: 2, .. }
+}
