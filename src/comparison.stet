@@ -1,0 +1,50 @@
+// Sets the old routine's valuation of an item beside the new one.
+import ./movement { Books, Entry, Money }
+import ./old_routine { OldRoutine }
+import ./valuation { Step }
+
+// Each list has an item for each entry, but `old_books` stops where its figures grew too large.
+pub data Comparison { item: Text, entries: List<Entry>, steps: List<Step>, old_books: List<Books> }
+
+pub fn Comparison.new(item: Str, entries: [Entry]) -> Comparison {
+  // These hold whatever Python answers.
+  claim if succeeds {
+    result.entries == entries and result.steps.size == entries.size
+  }
+
+  claim if succeeds {
+    every at, step in result.steps {
+      valuation.is_balanced(step, entries[..at + 1]) and valuation.has_sensible_value(step.books)
+    }
+  }
+
+  steps = valuation.value(entries)
+  old_books = OldRoutine.value(entries.map(entry => entry.movement))
+  Comparison { item, entries, steps, old_books }
+}
+
+// Returns the position of the first entry after which the two valuations differ.
+pub fn Comparison.first_divergence(self) -> Int? {
+  claim match result {
+    some(first) => 0 <= first < @steps.size
+      and not @agrees(first)
+      and every at in 0..first { @agrees(at) }
+    none => every at in 0..@steps.size { @agrees(at) }
+  }
+
+  for at, step in @steps {
+    if @old_books.get(at) != step.books { return at }
+  }
+
+  none
+}
+
+spec fn Comparison.agrees(self, at: Int) -> Bool {
+  0 <= at < min(@old_books.size, @steps.size) and @old_books[at] == @steps[at].books
+}
+
+// Returns how much more profit the old routine had shown by that entry, or none if it's too large
+// to count. Both see the same takings, so they only differ in the cost of goods gone.
+pub fn Comparison.profit_overstated(self, at: Int) -> Money? {
+  @steps[at].books.goods_gone.checked_sub((try @old_books.get(at)).goods_gone)
+}
