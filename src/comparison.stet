@@ -3,10 +3,10 @@ import ./movement { Books, Entry, Money }
 import ./old_routine { OldRoutine }
 import ./valuation { Step }
 
-// Each list has an item for each entry, but `old_books` stops where its figures grew too large.
-pub data Comparison { item: Text, entries: List<Entry>, steps: List<Step>, old_books: List<Books> }
+// Each list has an element for each entry, but `old_books` stops where its figures grew too large.
+pub data Comparison { name: Text, entries: List<Entry>, steps: List<Step>, old_books: List<Books> }
 
-pub fn Comparison.new(item: Str, entries: [Entry]) -> Comparison {
+pub fn Comparison.new(name: Str, entries: [Entry]) -> Comparison {
   // These hold whatever Python answers.
   claim if succeeds {
     result.entries == entries and result.steps.size == entries.size
@@ -20,8 +20,11 @@ pub fn Comparison.new(item: Str, entries: [Entry]) -> Comparison {
 
   steps = valuation.value(entries)
   old_books = OldRoutine.value(entries.map(entry => entry.movement))
-  Comparison { item, entries, steps, old_books }
+  Comparison { name, entries, steps, old_books }
 }
+
+// Returns the position of the last entry. An item is only listed if it has one.
+pub fn Comparison.last(self) -> Int { @entries.size - 1 }
 
 // Returns the position of the first entry after which the two valuations differ.
 pub fn Comparison.first_divergence(self) -> Int? {

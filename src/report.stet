@@ -1,0 +1,109 @@
+// Lays out the comparisons as tables.
+import unicode
+import ./comparison { Comparison }
+import ./movement { Books, Money, Movement }
+
+type UnitCost = Decimal(4)
+
+// This stands for a figure that doesn't fit in 64 bits.
+const too_large = "too large"
+
+pub fn summary(items: [Comparison]) -> Text { "{valuations(items)}\n{divergences(items)}" }
+
+fn valuations(items: [Comparison]) -> Text {
+  var rows: List<List<Text>> = [
+    ["Item", "Routine", "Quantity", "Unit cost", "Stock value", "Goods gone", "Money spent"],
+  ]
+
+  for item in items {
+    step = item.steps[item.last()]
+    rows.push([item.name, "old"] + books_cells(item.old_books.get(item.last())))
+    rows.push(["", "new"] + books_cells(step.books) + [money(step.money_spent)])
+  }
+
+  old_books = items.map(item => item.old_books.get(item.last()))
+  steps = items.map(item => item.steps[item.last()])
+  rows.push([
+    "Total",
+    "old",
+    "",
+    "",
+    money(total(old_books.map(books => books?.stock_value))),
+    money(total(old_books.map(books => books?.goods_gone))),
+  ])
+  rows.push([
+    "",
+    "new",
+    "",
+    "",
+    money(total(steps.map(step => some(step.books.stock_value)))),
+    money(total(steps.map(step => some(step.books.goods_gone)))),
+    money(total(steps.map(step => some(step.money_spent)))),
+  ])
+
+  unicode.format_table(rows, [:left, :left, :right, :right, :right, :right, :right])
+}
+
+fn divergences(items: [Comparison]) -> Text {
+  var rows: List<List<Text>> = [
+    ["Item", "First divergence", "Profit overstated then", "At the end"],
+  ]
+  for item in items {
+    at = item.first_divergence() else {
+      rows.push([item.name, "none"])
+      continue
+    }
+
+    entry = item.entries[at]
+    rows.push([
+      item.name,
+      "line {entry.line}: {describe(entry.movement)}",
+      money(item.profit_overstated(at)),
+      money(item.profit_overstated(item.last())),
+    ])
+  }
+
+  rows.push(["Total", "", "", money(total(items.map(item => item.profit_overstated(item.last()))))])
+  unicode.format_table(rows, [:left, :left, :right, :right])
+}
+
+fn books_cells(books: Books?) -> List<Text> {
+  known = books else return List.filled(4, too_large)
+  [
+    known.quantity.with_commas(),
+    unit_cost(known),
+    money(known.stock_value),
+    money(known.goods_gone),
+  ]
+}
+
+fn describe(movement: Movement) -> Text {
+  match movement {
+    :delivery(quantity, cost, _) => "delivery of {quantity.with_commas()} for {money(cost)}"
+    :sale(quantity) => "sale of {quantity.with_commas()}"
+    :supplier_return(quantity, credit) => "return of {quantity.with_commas()} for {money(credit)}"
+    :freight(bill, reference) => "freight of {money(bill)} on {reference}"
+  }
+}
+
+fn unit_cost(books: Books) -> Text {
+  if books.quantity == 0 { return "-" }
+  units = books.stock_value.units.mul_div(100, books.quantity, :half_up) else return too_large
+  UnitCost.units(units).text().with_commas()
+}
+
+fn money(amount: Money?) -> Text { (amount else return too_large).text().with_commas() }
+
+// Returns none if any of the amounts is too large, or their total is.
+fn total(amounts: [Money?]) -> Money? {
+  var cents: i128 = 0
+  for amount in amounts { cents += (try amount).units }
+  Money.units(try Int.of(cents))
+}
+
+expect unit_cost(Books { quantity: 3, stock_value: 0.20 }) == "0.0667"
+expect unit_cost(Books { quantity: -1, stock_value: 1234 }) == "-1,234.0000"
+expect unit_cost(Books { quantity: 1, stock_value: 90_000_000_000_000_000 }) == too_large
+expect total([1.50, -2]) == -0.50
+expect total([1, none]) is none
+expect total([90_000_000_000_000_000, 90_000_000_000_000_000]) is none
