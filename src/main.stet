@@ -1,4 +1,4 @@
-// avgcost [FILE]
+// avgcost [--trace] [FILE]
 //
 // Reads a list of movements from the file, or from standard input, and prints both valuations.
 import cli
@@ -13,6 +13,7 @@ import ./valuation
 // Values stock at average cost, by the old routine and the new, and shows where they diverge.
 data Options {
   file: cli.File?,  // CSV with the columns item, kind, quantity, amount and reference
+  trace: Bool,      // follow each item that diverges through all of its movements
 }
 
 Options is cli.Cli { file as "FILE" }
@@ -44,7 +45,13 @@ fn run(options: Options) {
     fail Failure { exit_code: 1, message }
   }
 
-  io.with_stdout(print => print(report.summary(items))) catch e {
+  io.with_stdout(print => {
+    print(report.summary(items))
+    if not options.trace { return }
+    for item in items {
+      if report.trace_of(item) is some(text) { print("\n{text}") }
+    }
+  }) catch e {
     fail Failure { exit_code: 3, message: "the output is incomplete: {e}" }
   }
 }

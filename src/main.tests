@@ -3,6 +3,7 @@ import server/scenarios { CommandResult, run_command, start_command }
 
 const sample: Str = embed "../sample/movements.csv"
 const summary: Str = embed "../sample/summary.txt"
+const traces: Str = embed "../sample/traces.txt"
 const header = "item,kind,quantity,amount,reference\n"
 
 fn with_tool(scene: fn()) {
@@ -17,6 +18,12 @@ test "the sample is valued from a file or from standard input" with scenarios {
   with_tool(() => {
     expect run_command("in") == CommandResult { stdout: summary }
     expect run_command("", input: sample) == CommandResult { stdout: summary }
+  })
+}
+
+test "--trace adds a table for each item that diverges" with scenarios {
+  with_tool(() => {
+    expect run_command("--trace in") == CommandResult { stdout: "{summary}\n{traces}" }
   })
 }
 
@@ -39,6 +46,11 @@ test "old figures that overflow are marked, and the new ones are printed" with s
     expect words.contains("x old {"too large ".repeat(4)}new 1 1.0000 1.00 11,000.00 11,001.00")
     expect words.ends_with(
       "x line 3: delivery of 1,001 for 1,001.00 1,000.00 too large Total too large"
+    )
+
+    traced = run_command("--trace", input: list).stdout.words().list().join(" ")
+    expect traced.contains(
+      "23 delivery of 1,000 for 1,000.00 1 too large 1.0000 too large 11,000.00"
     )
   })
 }
@@ -71,6 +83,7 @@ test "a damaged list is valued or refused, with no panic" (position: u16, new_by
   if new_byte is some(byte) { input[index] = byte } else { input.truncate(index) }
   items = compare_items(input.utf8_lossy()) catch _ { return }
   _ = report.summary(items)
+  for item in items { _ = report.trace_of(item) }
 }
 
 test "a reader that goes away ends the tool with 141" with scenarios {

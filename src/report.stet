@@ -2,6 +2,7 @@
 import unicode
 import ./comparison { Comparison }
 import ./movement { Books, Money, Movement }
+import ./stock { Settlement }
 
 type UnitCost = Decimal(4)
 
@@ -65,6 +66,47 @@ fn divergences(items: [Comparison]) -> Text {
 
   rows.push(["Total", "", "", money(total(items.map(item => item.profit_overstated(item.last()))))])
   unicode.format_table(rows, [:left, :left, :right, :right])
+}
+
+// Follows an item through all of its movements. Returns none if its valuations never differ.
+pub fn trace_of(item: Comparison) -> Text? {
+  first = try item.first_divergence()
+  var rows: List<List<Text>> = [
+    [
+      "Line",
+      item.name,
+      "Quantity",
+      "Old unit cost",
+      "New unit cost",
+      "Old gone",
+      "New gone",
+      "Profit overstated",
+    ],
+  ]
+
+  for at, entry in item.entries {
+    old_books = item.old_books.get(at)
+    step = item.steps[at]
+    rows.push([
+      "{if at == first { "* " } else { "" }}{entry.line}",
+      describe(entry.movement),
+      step.books.quantity.with_commas(),
+      if old_books is some(books) { unit_cost(books) } else { too_large },
+      unit_cost(step.books),
+      money(old_books?.goods_gone),
+      money(step.books.goods_gone),
+      money(item.profit_overstated(at)),
+    ])
+
+    for settlement in step.settlements { rows.push(["", describe_settlement(settlement)]) }
+  }
+
+  unicode.format_table(rows, [:right, :left, :right, :right, :right, :right, :right, :right])
+}
+
+fn describe_settlement(settlement: Settlement) -> Text {
+  costs = "{money(settlement.provisional_cost)} to {money(settlement.actual_cost)}"
+  "  corrects {settlement.quantity.with_commas()} of line {settlement.line}: {costs}"
 }
 
 fn books_cells(books: Books?) -> List<Text> {

@@ -11,3 +11,6 @@ printf 'item,kind,quantity,amount\nrice,theft,1,\n' | "$PROGRAM" > out 2> err ||
 test "$code" = 1
 test ! -s out
 grep -q 'on line 2' err
+
+"$PROGRAM" --trace < "$sample/movements.csv" > out
+{ cat "$sample/summary.txt"; echo; cat "$sample/traces.txt"; } | diff - out
