@@ -1,5 +1,7 @@
 // Some units of an item, and what they cost together. A unit cost is never stored, since rounding
 // it would lose cents.
+must only panic explicitly
+
 import ./movement { Amount }
 
 pub type Count = Int where it >= 0

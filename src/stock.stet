@@ -1,5 +1,7 @@
 // One item's stock at average cost. Goods that leave before their delivery is entered are costed
 // provisionally, and corrected when it arrives.
+must only panic explicitly
+
 import ./lot { Count, Lot }
 import ./movement { Amount, Money, Quantity }
 
@@ -53,8 +55,6 @@ pub fn Stock.value(self) -> Money {
   @shelf.cost - @shortfall.cost
 }
 
-pub fn Settlement.correction(self) -> Money { @actual_cost - @provisional_cost }
-
 // Takes goods out at the average cost, and returns what they cost.
 pub fn Stock.remove(edit self, line: Int, quantity: Quantity) -> Amount {
   claim if fails { identical(self, old self) }
@@ -98,7 +98,12 @@ pub fn Stock.receive(
   reference: Str = "",
 ) -> List<Settlement> {
   claim if fails { identical(self, old self) }
-  claim if succeeds { @value() + total_correction(result) == old @value() + cost }
+  claim if succeeds { @shelf.cost + total_actual(result) == old @shelf.cost + cost }
+  claim if succeeds {
+    @shortfall.cost + total_provisional(result) == old @shortfall.cost
+  }
+
+  claim if succeeds { total_actual(result) <= cost }
   claim if succeeds { @quantity() == old @quantity() + quantity }
   claim if succeeds {
     settles_oldest_first(old @unsettled.items(), result, @unsettled.items())
@@ -153,15 +158,16 @@ fn Stock.settle(edit self, goods: Lot) -> List<Settlement> {
 
   claim identical(self, Stock { ..old self, unsettled: @unsettled, shortfall: @shortfall })
   claim @shortfall.quantity == old @shortfall.quantity - goods.quantity
-  claim total_correction(result) == goods.cost - (old @shortfall.cost - @shortfall.cost)
+  claim total_actual(result) == goods.cost
+  claim @shortfall.cost + total_provisional(result) == old @shortfall.cost
   claim settles_oldest_first(old @unsettled.items(), result, @unsettled.items())
 
   var left = copy goods, settlements = List<Settlement>()
   while left.quantity > 0 {
     invariant left.quantity > 0 or left.cost == 0
     invariant @shortfall.quantity - left.quantity == old @shortfall.quantity - goods.quantity
-    invariant total_correction(settlements)
-      == goods.cost - left.cost - (old @shortfall.cost - @shortfall.cost)
+    invariant total_actual(settlements) + left.cost == goods.cost
+    invariant @shortfall.cost + total_provisional(settlements) == old @shortfall.cost
     invariant settles_oldest_first(old @unsettled.items(), settlements, @unsettled.items())
     invariant left.quantity == 0 or settlements.size + @unsettled.size == old @unsettled.size
 
@@ -179,8 +185,12 @@ fn Stock.settle(edit self, goods: Lot) -> List<Settlement> {
   settlements
 }
 
-pub spec fn total_correction(settlements: [Settlement]) -> Money {
-  settlements.sum(settlement => settlement.actual_cost - settlement.provisional_cost)
+spec fn total_actual(settlements: [Settlement]) -> Money {
+  settlements.sum(settlement => settlement.actual_cost)
+}
+
+spec fn total_provisional(settlements: [Settlement]) -> Money {
+  settlements.sum(settlement => settlement.provisional_cost)
 }
 
 // The settlements clear sales from the front of the queue, and then perhaps part of one more. The

@@ -1,4 +1,6 @@
 // The new valuation, which takes an item's movements through a Stock and keeps its books.
+must only panic explicitly
+
 import ./movement { Books, Entry, Money, Movement }
 import ./stock { Refusal, Settlement, Stock }
 
@@ -61,7 +63,9 @@ fn Account.post(edit self, entry: Entry) -> Step {
   match entry.movement {
     :delivery(quantity, cost, reference) => {
       settlements = @stock.receive(quantity, cost, reference)
-      @book(spent: cost, gone: settlements.sum(settlement => settlement.correction()))
+      actual = settlements.sum(settlement => settlement.actual_cost)
+      provisional = settlements.sum(settlement => settlement.provisional_cost)
+      @book(spent: cost, gone: actual - provisional)
     }
     :sale(quantity) => {
       cost = @stock.remove(entry.line, quantity)
