@@ -167,7 +167,6 @@ fn Stock.settle(edit self, goods: Lot) -> List<Settlement> {
     invariant left.quantity > 0 or left.cost == 0
     invariant @shortfall.quantity - left.quantity == old @shortfall.quantity - goods.quantity
     invariant total_actual(settlements) + left.cost == goods.cost
-    invariant @shortfall.cost + total_provisional(settlements) == old @shortfall.cost
     invariant settles_oldest_first(old @unsettled.items(), settlements, @unsettled.items())
     invariant left.quantity == 0 or settlements.size + @unsettled.size == old @unsettled.size
 

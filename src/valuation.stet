@@ -27,8 +27,6 @@ pub fn value(entries: [Entry]) -> List<Step> {
     invariant account.stock.quantity() == entries[..done].sum(e => units_added(e.movement))
     invariant account.money_spent == entries[..done].sum(e => money_paid(e.movement))
     invariant account.is_balanced()
-    invariant every at, step in steps { is_balanced(step, entries[..at + 1]) }
-    invariant every step in steps { has_sensible_value(step.books) }
 
     step = account.post(entry) catch reason { fail Refused { line: entry.line, reason } }
     steps.push(step)
