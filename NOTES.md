@@ -24,3 +24,16 @@ SPEC.md is a short brief. These answers were chosen here, and the owner may want
    at its own unit cost.
 5. The movement reported as an item's first divergence is the first after which the valuations differ.
 6. Nothing that the old routine answers changes the new valuation.
+
+## Other rules
+- Each share of a cost is rounded to the nearest cent, with halves going up, and the last units take
+  what's left. Unit costs are only rounded for printing.
+- Items are listed in the order that they first appear. Names and references are matched exactly, apart
+  from spaces around them. Column names may be in any case, and the reference column may be left out.
+- Deliveries of different items may share a reference. Two of the same item may too, but a later freight
+  bill that names it is refused.
+- No amount may be negative, and a sale with an amount is refused, so that nobody takes it for a cost.
+- One mistake refuses the whole list, and nothing is printed but the message.
+- Quantities and cents have to fit in 64 bits, and a movement that takes the new valuation past that is
+  refused. The old routine's errors can compound past it on ordinary input. From that movement on, its
+  figures print as "too large", and so does any total that needs them.
