@@ -2,7 +2,7 @@
 // it would lose cents.
 must only panic explicitly
 
-import ./movement { Amount }
+import ./movement { Amount, Money }
 
 pub type Count = Int where it >= 0
 
@@ -14,6 +14,7 @@ pub fn Lot.split_off(edit self, quantity: Count) -> Lot {
 
   claim result.quantity == quantity and @quantity == old @quantity - quantity
   claim result.cost + @cost == old @cost
+  claim result.cost == share(old @cost, quantity, old @quantity)
   claim is_share(result, old self)
   claim if quantity > 0 and @quantity == 0 { @cost == 0 }
 
@@ -32,6 +33,12 @@ pub fn Lot.checked_add(self, other: Lot) -> Lot? {
   }
 }
 
+// What `part` units cost if `whole` units cost `cost`, to the nearest cent, with halves going up.
+pub spec fn share(cost: Money, part: Int, whole: Int) -> Money {
+  opaque
+  if whole <= 0 { 0 } else { Money.units((2 * cost.units * part + whole) / (2 * whole)) }
+}
+
 // The part costs what its units do at the whole's average, to within half a cent.
 pub spec fn is_share(part: Lot, whole: Lot) -> Bool {
   error = part.cost.units * whole.quantity - whole.cost.units * part.quantity
@@ -45,4 +52,9 @@ test "the last units take the cents that are left" {
   expect lot.split_off(1).cost == 3.34
   expect lot.split_off(1).cost == 3.33
   expect lot == Lot {}
+}
+
+test "half a cent goes up" {
+  var lot = Lot { quantity: 2, cost: 0.05 }
+  expect lot.split_off(1).cost == 0.03
 }

@@ -55,11 +55,24 @@ pub fn Stock.value(self) -> Money {
   @shelf.cost - @shortfall.cost
 }
 
+// The goods whose average prices the next sale.
+pub spec fn Stock.average(self) -> Lot {
+  if @shelf.quantity > 0 { @shelf } else { @last_known }
+}
+
 // Takes goods out at the average cost, and returns what they cost.
 pub fn Stock.remove(edit self, line: Int, quantity: Quantity) -> Amount {
   claim if fails { identical(self, old self) }
   claim if succeeds { @value() == old @value() - result }
   claim if succeeds { @quantity() == old @quantity() - quantity }
+  claim if succeeds {
+    result == lot.share(old @average().cost, quantity, old @average().quantity)
+  }
+
+  claim if succeeds and @quantity() <= 0 { @average() == old @average() }
+
+  // The goods that stay are worth what they were, to within half a cent.
+  claim if succeeds { lot.is_share(@shelf, old @shelf) }
 
   // What the shelf can't cover joins the back of the queue.
   claim if succeeds {
@@ -86,6 +99,10 @@ pub fn Stock.remove(edit self, line: Int, quantity: Quantity) -> Amount {
 }
 
 fn cost_at_average(quantity: Quantity, average: Lot) -> Amount {
+  claim if succeeds {
+    result == lot.share(average.cost, quantity, average.quantity)
+  }
+
   if average.quantity == 0 { return 0 }
   average.cost.mul_div(quantity, average.quantity, :half_up) else fail Refusal.too_large
 }
@@ -105,6 +122,7 @@ pub fn Stock.receive(
 
   claim if succeeds { total_actual(result) <= cost }
   claim if succeeds { @quantity() == old @quantity() + quantity }
+  claim if succeeds and @quantity() <= 0 { @average() == Lot { quantity, cost } }
   claim if succeeds {
     settles_oldest_first(old @unsettled.items(), result, @unsettled.items())
   }

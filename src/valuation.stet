@@ -2,6 +2,7 @@
 must only panic explicitly
 
 import ./movement { Books, Entry, Money, Movement }
+import ./rules
 import ./stock { Refusal, Settlement, Stock }
 
 // The books after a movement, and the provisional sales that it corrected.
@@ -21,12 +22,21 @@ pub fn value(entries: [Entry]) -> List<Step> {
     every step in result { has_sensible_value(step.books) }
   }
 
+  // Sales and returns cost the average.
+  claim if succeeds {
+    every at, step in result {
+      rules.leaves_at_average(entries[..at], result[..at], entries[at].movement, step)
+    }
+  }
+
   var account = Account {}, steps = List<Step>()
   for done, entry in entries {
     invariant steps.size == done
     invariant account.stock.quantity() == entries[..done].sum(e => units_added(e.movement))
     invariant account.money_spent == entries[..done].sum(e => money_paid(e.movement))
     invariant account.is_balanced()
+    invariant account.shows(rules.latest_books(steps))
+    invariant account.stock.average() == rules.latest_average(entries[..done], steps)
 
     step = account.post(entry) catch reason { fail Refused { line: entry.line, reason } }
     steps.push(step)
@@ -40,6 +50,12 @@ type Account { stock: Stock = Stock(), money_spent: Money = 0, goods_gone: Money
 
 spec fn Account.is_balanced(self) -> Bool { @money_spent == @stock.value() + @goods_gone }
 
+spec fn Account.shows(self, books: Books) -> Bool {
+  books.quantity == @stock.quantity()
+    and books.stock_value == @stock.value()
+    and books.goods_gone == @goods_gone
+}
+
 // After a failure, the account mustn't be used.
 fn Account.post(edit self, entry: Entry) -> Step {
   claim if succeeds {
@@ -48,13 +64,7 @@ fn Account.post(edit self, entry: Entry) -> Step {
   }
 
   claim if succeeds and (old self).is_balanced() { @is_balanced() }
-  claim if succeeds {
-    result.money_spent == @money_spent
-      and result.books.goods_gone == @goods_gone
-      and result.books.quantity == @stock.quantity()
-      and result.books.stock_value == @stock.value()
-  }
-
+  claim if succeeds { result.money_spent == @money_spent and @shows(result.books) }
   claim if succeeds { has_sensible_value(result.books) }
 
   var settlements = List<Settlement>()
