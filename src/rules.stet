@@ -44,3 +44,39 @@ pub spec fn latest_average(entries: [Entry], steps: [Step]) -> Lot {
     latest_average(entries[..entries.size - 1], steps[..steps.size - 1])
   }
 }
+
+// A freight bill names one earlier delivery. The stock bears the share of that delivery's units
+// that are left, and the goods gone bear the rest.
+pub spec fn shares_freight(entries: [Entry], steps: [Step], moved: Movement, step: Step) -> Bool {
+  :freight(bill, reference) = moved else return true
+  at = find_delivery(entries, reference) else return false
+  before = latest_books(steps)
+
+  // Goods leave oldest first, so what's in stock is the last that came.
+  delivered = units_delivered(entries[at].movement)
+  left = min(max(before.quantity - total_delivered(entries[at + 1..]), 0), delivered)
+  for_stock = share(bill, left, delivered)
+  count_deliveries(entries, reference) == 1
+    and step.books.stock_value == before.stock_value + for_stock
+    and step.books.goods_gone == before.goods_gone + bill - for_stock
+}
+
+pub spec fn find_delivery(entries: [Entry], reference: Str) -> Int? {
+  entries.find_where(entry => is_named(entry.movement, reference))
+}
+
+pub spec fn count_deliveries(entries: [Entry], reference: Str) -> Int {
+  entries.count(entry => is_named(entry.movement, reference))
+}
+
+spec fn is_named(moved: Movement, reference: Str) -> Bool {
+  moved is :delivery(_, _, number) and number == reference and not reference.is_empty()
+}
+
+pub spec fn total_delivered(entries: [Entry]) -> Int {
+  entries.sum(entry => units_delivered(entry.movement))
+}
+
+pub spec fn units_delivered(moved: Movement) -> Int {
+  if moved is :delivery(quantity, _, _) { quantity } else { 0 }
+}

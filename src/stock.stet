@@ -18,7 +18,7 @@ pub table Refusal    | message: Str {
 }
 
 // What a reference names. `received` counts the item's units up to the end of that delivery.
-type Named = one(quantity: Quantity, received: Count) | several
+pub type Named = one(quantity: Quantity, received: Count) | several
 
 pub type Stock {
   pub readonly shelf: Lot = Lot {},
@@ -29,15 +29,15 @@ pub type Stock {
   last_known: Lot = Lot {},
 
   // These let a freight bill find out how much of its delivery is left.
-  received: Count = 0,
-  deliveries: Map<Text, Named> = Map(),
+  pub readonly received: Count = 0,
+  pub readonly deliveries: Map<Text, Named> = Map(),
 }
   claim @shortfall.quantity == @unsettled.items().sum(sale => sale.goods.quantity)
   claim @shortfall.cost == @unsettled.items().sum(sale => sale.goods.cost)
   claim every sale in @unsettled.items() { sale.goods.quantity > 0 }
   claim if @shelf.quantity == 0 { @shelf.cost == 0 }
   claim every _, named in @deliveries {
-    if named is :one(_, received) { received <= @received }
+    if named is :one(quantity, received) { quantity <= received <= @received }
   }
 
   // Nothing is shelved while a sale is waiting.
@@ -157,6 +157,19 @@ pub fn Stock.add_freight(edit self, bill: Amount, reference: Str) -> Amount {
   claim if fails { identical(self, old self) }
   claim if succeeds { @value() + result == old @value() + bill }
   claim @quantity() == old @quantity() and @unsettled.items() == old @unsettled.items()
+  claim identical(self, Stock { ..old self, shelf: @shelf })
+  claim if succeeds {
+    @deliveries.get(reference) is some(:one(delivered, received_then))
+      and bill - result == lot.share(
+        bill,
+        min(max(@quantity() - (@received - received_then), 0), delivered),
+        delivered,
+      )
+  }
+
+  // Freight never lowers the stock's value, and costs no profit before any goods have gone.
+  claim if succeeds { @value() >= old @value() }
+  claim if succeeds and @quantity() == @received { result == 0 }
 
   named = @deliveries.get(reference) else fail Refusal.unknown_delivery
   :one(quantity, received) = named else fail Refusal.ambiguous_delivery

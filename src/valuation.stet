@@ -29,6 +29,13 @@ pub fn value(entries: [Entry]) -> List<Step> {
     }
   }
 
+  // Freight is shared by how much of its delivery is left.
+  claim if succeeds {
+    every at, step in result {
+      rules.shares_freight(entries[..at], result[..at], entries[at].movement, step)
+    }
+  }
+
   var account = Account {}, steps = List<Step>()
   for done, entry in entries {
     invariant steps.size == done
@@ -37,6 +44,8 @@ pub fn value(entries: [Entry]) -> List<Step> {
     invariant account.is_balanced()
     invariant account.shows(rules.latest_books(steps))
     invariant account.stock.average() == rules.latest_average(entries[..done], steps)
+    invariant account.stock.received == rules.total_delivered(entries[..done])
+    invariant every reference: Text { remembers(account.stock, entries[..done], reference) }
 
     step = account.post(entry) catch reason { fail Refused { line: entry.line, reason } }
     steps.push(step)
@@ -101,6 +110,19 @@ fn Account.post(edit self, entry: Entry) -> Step {
 fn Account.book(edit self, spent: Money, gone: Money) {
   @money_spent = @money_spent.checked_add(spent) else fail Refusal.too_large
   @goods_gone = @goods_gone.checked_add(gone) else fail Refusal.too_large
+}
+
+// What the stock has noted about a reference is what these entries say.
+spec fn remembers(held: Stock, entries: [Entry], reference: Str) -> Bool {
+  count = rules.count_deliveries(entries, reference)
+  match held.deliveries.get(reference) {
+    none => count == 0
+    some(:several) => count > 1
+    some(:one(quantity, received)) => count == 1
+      and rules.find_delivery(entries, reference) is some(at)
+      and quantity == rules.units_delivered(entries[at].movement)
+      and received == rules.total_delivered(entries[..at + 1])
+  }
 }
 
 // The step has the count and the spending that these entries add up to, and accounts for every
