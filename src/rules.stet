@@ -4,6 +4,7 @@
 // Each rule judges one movement and its step. `entries` and `steps` are the ones before it.
 import ./lot { Lot, share }
 import ./movement { Books, Entry, Money, Movement }
+import ./stock
 import ./valuation { Step }
 
 pub spec fn latest_books(steps: [Step]) -> Books {
@@ -43,6 +44,17 @@ pub spec fn latest_average(entries: [Entry], steps: [Step]) -> Lot {
   } else {
     latest_average(entries[..entries.size - 1], steps[..steps.size - 1])
   }
+}
+
+// A delivery settles as many units as it can, at its own unit cost. The goods gone change by just
+// the corrections that are listed.
+pub spec fn corrects_at_own_cost(steps: [Step], moved: Movement, step: Step) -> Bool {
+  :delivery(quantity, cost, _) = moved else return step.settlements.is_empty()
+  before = latest_books(steps)
+  settled = min(quantity, max(-before.quantity, 0))
+  correction = stock.total_actual(step.settlements) - stock.total_provisional(step.settlements)
+  stock.divides(share(cost, settled, quantity), settled, step.settlements)
+    and step.books.goods_gone == before.goods_gone + correction
 }
 
 // A freight bill names one earlier delivery. The stock bears the share of that delivery's units

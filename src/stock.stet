@@ -127,6 +127,10 @@ pub fn Stock.receive(
     settles_oldest_first(old @unsettled.items(), result, @unsettled.items())
   }
 
+  // It settles as many units as it can, and each sale takes its own share of what they cost.
+  spec settled = min(quantity, old @shortfall.quantity)
+  claim if succeeds { divides(lot.share(cost, settled, quantity), settled, result) }
+
   // However wrong the provisional costs were, they don't leak into the goods that are shelved.
   claim if succeeds and old @quantity() <= 0 { lot.is_share(@shelf, Lot { quantity, cost }) }
 
@@ -192,12 +196,18 @@ fn Stock.settle(edit self, goods: Lot) -> List<Settlement> {
   claim total_actual(result) == goods.cost
   claim @shortfall.cost + total_provisional(result) == old @shortfall.cost
   claim settles_oldest_first(old @unsettled.items(), result, @unsettled.items())
+  claim divides(goods.cost, goods.quantity, result)
 
   var left = copy goods, settlements = List<Settlement>()
   while left.quantity > 0 {
     invariant left.quantity > 0 or left.cost == 0
     invariant @shortfall.quantity - left.quantity == old @shortfall.quantity - goods.quantity
     invariant total_actual(settlements) + left.cost == goods.cost
+    invariant total_quantity(settlements) + left.quantity == goods.quantity
+    invariant every at in 0..settlements.size {
+      takes_share(goods.cost, goods.quantity, settlements[..at], settlements[at])
+    }
+
     invariant settles_oldest_first(old @unsettled.items(), settlements, @unsettled.items())
     invariant left.quantity == 0 or settlements.size + @unsettled.size == old @unsettled.size
 
@@ -215,12 +225,32 @@ fn Stock.settle(edit self, goods: Lot) -> List<Settlement> {
   settlements
 }
 
-spec fn total_actual(settlements: [Settlement]) -> Money {
+pub spec fn total_actual(settlements: [Settlement]) -> Money {
   settlements.sum(settlement => settlement.actual_cost)
 }
 
-spec fn total_provisional(settlements: [Settlement]) -> Money {
+pub spec fn total_provisional(settlements: [Settlement]) -> Money {
   settlements.sum(settlement => settlement.provisional_cost)
+}
+
+spec fn total_quantity(settlements: [Settlement]) -> Int {
+  settlements.sum(settlement => settlement.quantity)
+}
+
+// The settlements use up these goods, and each takes its share of what the earlier ones left.
+pub spec fn divides(cost: Money, quantity: Int, settlements: [Settlement]) -> Bool {
+  total_quantity(settlements) == quantity
+    and total_actual(settlements) == cost
+    and every at, settlement in settlements {
+      takes_share(cost, quantity, settlements[..at], settlement)
+    }
+}
+
+spec fn takes_share(cost: Money, quantity: Int, earlier: [Settlement], next: Settlement) -> Bool {
+  cost_left = cost - total_actual(earlier)
+  units_left = quantity - total_quantity(earlier)
+  0 < next.quantity <= units_left
+    and next.actual_cost == lot.share(cost_left, next.quantity, units_left)
 }
 
 // The settlements clear sales from the front of the queue, and then perhaps part of one more. The

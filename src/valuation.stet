@@ -29,6 +29,13 @@ pub fn value(entries: [Entry]) -> List<Step> {
     }
   }
 
+  // Each settled sale takes its own share of the delivery's cost.
+  claim if succeeds {
+    every at, step in result {
+      rules.corrects_at_own_cost(result[..at], entries[at].movement, step)
+    }
+  }
+
   // Freight is shared by how much of its delivery is left.
   claim if succeeds {
     every at, step in result {

@@ -66,8 +66,7 @@ fn Model.take_out(edit self, line: Int, units: Int) {
   }
 }
 
-// Returns the line and the units of each sale that it settles.
-fn Model.buy(edit self, units: Int, cents: Int) -> List<(Int, Int)> {
+fn Model.buy(edit self, units: Int, cents: Int) -> List<Settlement> {
   needed = min(units, @waiting.sum(sale => sale.1))
   shelved_cents = cents - nearest(cents, needed, units)
   for _ in needed..units { @shelf.push(@deliveries.size) }
@@ -76,13 +75,22 @@ fn Model.buy(edit self, units: Int, cents: Int) -> List<(Int, Int)> {
   @deliveries.push(units)
   @average = (cents, units)
 
-  var settled = List<(Int, Int)>()
+  var settled = List<Settlement>(), units_left = needed, cents_left = cents - shelved_cents
   for edit sale in @waiting {
-    covered = min(sale.1, needed - settled.sum(earlier => earlier.1))
+    covered = min(sale.1, units_left)
     if covered == 0 { break }
     guessed = nearest(sale.2, covered, sale.1)
     @gone -= guessed
-    settled.push((sale.0, covered))
+    actual = nearest(cents_left, covered, units_left)
+    units_left -= covered
+    cents_left -= actual
+    settled.push(Settlement {
+      line: sale.0,
+      quantity: covered,
+      provisional_cost: Money.units(guessed),
+      actual_cost: Money.units(actual),
+    })
+
     sale = (sale.0, sale.1 - covered, sale.2 - guessed)
   }
 
@@ -105,10 +113,10 @@ fn Model.books(self) -> Books {
 }
 
 test "matches a simple model" (events: List<Event>) {
-  var model = Model {}, movements = List<Movement>(), expected = List<(Books, List<(Int, Int)>)>()
+  var model = Model {}, movements = List<Movement>(), expected = List<(Books, List<Settlement>)>()
   for event in events {
     line = movements.size + 1
-    var settled = List<(Int, Int)>()
+    var settled = List<Settlement>()
     match event {
       :buy(units, cents) => {
         movements.push(:delivery(units, Money.units(cents), "D{model.deliveries.size}"))
@@ -134,9 +142,7 @@ test "matches a simple model" (events: List<Event>) {
     expected.push((model.books(), settled))
   }
 
-  expect expected == steps_of(movements).map(step => {
-    (step.books, step.settlements.map(settlement => (settlement.line, Int(settlement.quantity))))
-  })
+  expect expected == steps_of(movements).map(step => (step.books, step.settlements))
 }
 
 type Trade = buy(Few, price: Cents) | sell(Few)
