@@ -15,6 +15,10 @@ SPEC.md is a short brief. These answers were chosen here, and the owner may want
 - **How much of a late freight bill belongs to the stock?** The share of its delivery's units that are
   still on the shelf, taking goods to leave oldest first. The rest is a cost of goods gone.
 - **Can a freight bill come before its delivery?** No. The brief only has late ones, so it's refused.
+- **May rounding pile up on the later sales that a delivery settles?** It does today. Each takes its
+  share of what the earlier ones left, as sales from the shelf do, so each earlier sale can move it by
+  half a cent. If 2,000 units for 4.80 settle 1,000 sales of one and then a sale of 1,000, that sale
+  shows 4.80 and not 2.40. It only affects the trace's "corrects" lines, and no total.
 
 ## Rules that must always hold
 1. Money spent equals stock value plus the cost of goods gone, to the cent, after every movement.

@@ -36,7 +36,11 @@ pub fn Lot.checked_add(self, other: Lot) -> Lot? {
 // What `part` units cost if `whole` units cost `cost`, to the nearest cent, with halves going up.
 pub spec fn share(cost: Money, part: Int, whole: Int) -> Money {
   opaque
-  if whole <= 0 { 0 } else { Money.units((2 * cost.units * part + whole) / (2 * whole)) }
+  if whole <= 0 {
+    0
+  } else {
+    Money.units((2 * cost.units * part + whole).floor_div(2 * whole))
+  }
 }
 
 // The part costs what its units do at the whole's average, to within half a cent.

@@ -4,6 +4,7 @@
 // Each rule judges one movement and its step. `entries` and `steps` are the ones before it.
 import ./lot { Lot, share }
 import ./movement { Books, Entry, Money, Movement }
+import ./rounding
 import ./stock
 import ./valuation { Step }
 
@@ -54,6 +55,7 @@ pub spec fn corrects_at_own_cost(steps: [Step], moved: Movement, step: Step) -> 
   settled = min(quantity, max(-before.quantity, 0))
   correction = stock.total_actual(step.settlements) - stock.total_provisional(step.settlements)
   stock.divides(share(cost, settled, quantity), settled, step.settlements)
+    and rounding.all_near(step.settlements, cost, quantity)
     and step.books.goods_gone == before.goods_gone + correction
 }
 

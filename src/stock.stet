@@ -4,6 +4,7 @@ must only panic explicitly
 
 import ./lot { Count, Lot }
 import ./movement { Amount, Money, Quantity }
+import ./rounding
 
 // Goods that left on some line of the list, and are waiting for their delivery.
 pub data Provisional { line: Int, goods: Lot }
@@ -130,6 +131,7 @@ pub fn Stock.receive(
   // It settles as many units as it can, and each sale takes its own share of what they cost.
   spec settled = min(quantity, old @shortfall.quantity)
   claim if succeeds { divides(lot.share(cost, settled, quantity), settled, result) }
+  claim if succeeds { rounding.all_near(result, cost, quantity) }
 
   // However wrong the provisional costs were, they don't leak into the goods that are shelved.
   claim if succeeds and old @quantity() <= 0 { lot.is_share(@shelf, Lot { quantity, cost }) }
@@ -141,6 +143,7 @@ pub fn Stock.receive(
   shelf = @shelf.checked_add(surplus) else fail Refusal.too_large
 
   settlements = @settle(needed)
+  proof rounding.shares_are_near(cost, quantity, needed.quantity, settlements)
   @last_known = delivery
   @shelf = shelf
   @received = received
@@ -233,7 +236,7 @@ pub spec fn total_provisional(settlements: [Settlement]) -> Money {
   settlements.sum(settlement => settlement.provisional_cost)
 }
 
-spec fn total_quantity(settlements: [Settlement]) -> Int {
+pub spec fn total_quantity(settlements: [Settlement]) -> Int {
   settlements.sum(settlement => settlement.quantity)
 }
 

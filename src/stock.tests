@@ -45,6 +45,16 @@ test "short deliveries settle the oldest sales first" {
   expect stock.quantity() == 0 and stock.value() == 0
 }
 
+test "each settled sale takes its share of what the earlier ones left" {
+  var stock = Stock()
+  for line in 0..1000 { _ = stock.remove(line, 1) }
+  _ = stock.remove(1000, 1000)
+
+  // A unit costs 0.24 of a cent, so every small sale rounds down, and the large one bears it all.
+  costs = stock.receive(2000, 4.80).map(settlement => settlement.actual_cost)
+  expect costs[..1000].all(cost => cost == 0) and costs.last() == 4.80
+}
+
 test "freight is shared between the units that are left and those that have gone" {
   var stock = stocked(10, 20)
   expect stock.add_freight(10, "A") == 0 and stock.value() == 30
