@@ -2,10 +2,10 @@
 // use these rules, and the code doesn't, so that one slip can't change both.
 //
 // Each rule judges one movement and its step. `entries` and `steps` are the ones before it.
-import ./lot { Lot, share }
-import ./movement { Books, Entry, Money, Movement }
+import ./lot { Count, Lot, share }
+import ./movement { Amount, Books, Entry, Money, Movement }
 import ./rounding
-import ./stock
+import ./stock { Provisional, Settlement }
 import ./valuation { Step }
 
 pub spec fn latest_books(steps: [Step]) -> Books {
@@ -57,6 +57,57 @@ pub spec fn corrects_at_own_cost(steps: [Step], moved: Movement, step: Step) -> 
   stock.divides(share(cost, settled, quantity), settled, step.settlements)
     and rounding.all_near(step.settlements, cost, quantity)
     and step.books.goods_gone == before.goods_gone + correction
+}
+
+// The step settles sales from the front of the queue, and only its last may be settled in part.
+// Nothing is shelved while one still waits.
+pub spec fn settles_oldest_first(entries: [Entry], steps: [Step], step: Step) -> Bool {
+  queue = waiting(entries, steps)
+  step.settlements.size <= queue.size
+    and every at, settlement in step.settlements {
+      corrects(settlement, queue[at], may_be_part: at == step.settlements.size - 1)
+    }
+    and if step.books.quantity >= 0 { without_settled(queue, step.settlements).is_empty() }
+}
+
+spec fn corrects(settlement: Settlement, sale: Provisional, may_be_part: Bool) -> Bool {
+  goods = sale.goods
+  settlement.line == sale.line
+    and (settlement.quantity == goods.quantity
+      or (may_be_part and settlement.quantity < goods.quantity))
+    and settlement.provisional_cost == share(goods.cost, settlement.quantity, goods.quantity)
+}
+
+// The sales that someone who read these steps would find unsettled, with the oldest first.
+pub spec fn waiting(entries: [Entry], steps: [Step]) -> [Provisional] {
+  entry = entries.last() else return []
+  step = steps.last() else return []
+  earlier = steps[..steps.size - 1]
+  without_settled(waiting(entries[..entries.size - 1], earlier), step.settlements)
+    + oversold(entry.line, latest_books(earlier), step.books)
+}
+
+// A movement that takes the count further below zero waits for that many units, and that value.
+pub spec fn oversold(line: Int, before: Books, after: Books) -> [Provisional] {
+  quantity = min(before.quantity, 0) - after.quantity
+  provisional(line, quantity, min(before.stock_value, 0) - after.stock_value)
+}
+
+pub spec fn without_settled(queue: [Provisional], settlements: [Settlement]) -> [Provisional] {
+  last = settlements.last() else return queue
+  sale = queue.get(settlements.size - 1) else return []
+  provisional(
+    sale.line,
+    sale.goods.quantity - last.quantity,
+    sale.goods.cost - last.provisional_cost,
+  ) + queue[settlements.size..]
+}
+
+// A sale of these goods, or nothing if there are none.
+spec fn provisional(line: Int, units: Int, value: Money) -> [Provisional] {
+  quantity = Count.of(units) else return []
+  cost = Amount.of(value) else return []
+  if quantity == 0 { [] } else { [Provisional { line, goods: Lot { quantity, cost } }] }
 }
 
 // A freight bill names one earlier delivery. The stock bears the share of that delivery's units

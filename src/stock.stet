@@ -280,4 +280,6 @@ spec fn accounts_for(settlement: Settlement, sale: Provisional, still_waiting: L
   settlement.line == sale.line
     and settlement.quantity + still_waiting.quantity == sale.goods.quantity
     and settlement.provisional_cost + still_waiting.cost == sale.goods.cost
+    and settlement.provisional_cost
+      == lot.share(sale.goods.cost, settlement.quantity, sale.goods.quantity)
 }

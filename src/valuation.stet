@@ -29,6 +29,13 @@ pub fn value(entries: [Entry]) -> List<Step> {
     }
   }
 
+  // Each delivery settles the oldest provisional sales first.
+  claim if succeeds {
+    every at, step in result {
+      rules.settles_oldest_first(entries[..at], result[..at], step)
+    }
+  }
+
   // Each settled sale takes its own share of the delivery's cost.
   claim if succeeds {
     every at, step in result {
@@ -51,6 +58,7 @@ pub fn value(entries: [Entry]) -> List<Step> {
     invariant account.is_balanced()
     invariant account.shows(rules.latest_books(steps))
     invariant account.stock.average() == rules.latest_average(entries[..done], steps)
+    invariant account.stock.unsettled.items() == rules.waiting(entries[..done], steps)
     invariant account.stock.received == rules.total_delivered(entries[..done])
     invariant every reference: Text { remembers(account.stock, entries[..done], reference) }
 
@@ -82,6 +90,14 @@ fn Account.post(edit self, entry: Entry) -> Step {
   claim if succeeds and (old self).is_balanced() { @is_balanced() }
   claim if succeeds { result.money_spent == @money_spent and @shows(result.books) }
   claim if succeeds { has_sensible_value(result.books) }
+
+  // The queue changes just as the step says.
+  spec before = Books { quantity: old @stock.quantity(), stock_value: old @stock.value() }
+  claim if succeeds {
+    @stock.unsettled.items()
+      == rules.without_settled(old @stock.unsettled.items(), result.settlements)
+        + rules.oversold(entry.line, before, result.books)
+  }
 
   var settlements = List<Settlement>()
   match entry.movement {
