@@ -8,18 +8,21 @@ import ./rounding
 import ./stock { Provisional, Settlement }
 import ./valuation { Step }
 
+pub spec fn follows(entries: [Entry], steps: [Step], moved: Movement, step: Step) -> Bool {
+  opaque
+  leaves_at_average(entries, steps, moved, step)
+    and settles_oldest_first(entries, steps, step)
+    and corrects_at_own_cost(steps, moved, step)
+    and shares_freight(entries, steps, moved, step)
+}
+
 pub spec fn latest_books(steps: [Step]) -> Books {
   if steps.last() is some(step) { step.books } else { Books {} }
 }
 
 // A sale or a return takes its units out at the average, whether or not they're in stock. Whatever
 // the supplier doesn't credit is a cost of goods gone.
-pub spec fn leaves_at_average(
-  entries: [Entry],
-  steps: [Step],
-  moved: Movement,
-  step: Step,
-) -> Bool {
+spec fn leaves_at_average(entries: [Entry], steps: [Step], moved: Movement, step: Step) -> Bool {
   (quantity, credit) = match moved {
     :sale(sold) => (sold, Money.units(0))
     :supplier_return(returned, amount) => (returned, amount)
@@ -49,7 +52,7 @@ pub spec fn latest_average(entries: [Entry], steps: [Step]) -> Lot {
 
 // A delivery settles as many units as it can, at its own unit cost. The goods gone change by just
 // the corrections that are listed.
-pub spec fn corrects_at_own_cost(steps: [Step], moved: Movement, step: Step) -> Bool {
+spec fn corrects_at_own_cost(steps: [Step], moved: Movement, step: Step) -> Bool {
   :delivery(quantity, cost, _) = moved else return step.settlements.is_empty()
   before = latest_books(steps)
   settled = min(quantity, max(-before.quantity, 0))
@@ -61,7 +64,7 @@ pub spec fn corrects_at_own_cost(steps: [Step], moved: Movement, step: Step) -> 
 
 // The step settles sales from the front of the queue, and only its last may be settled in part.
 // Nothing is shelved while one still waits.
-pub spec fn settles_oldest_first(entries: [Entry], steps: [Step], step: Step) -> Bool {
+spec fn settles_oldest_first(entries: [Entry], steps: [Step], step: Step) -> Bool {
   queue = waiting(entries, steps)
   step.settlements.size <= queue.size
     and every at, settlement in step.settlements {
@@ -112,7 +115,7 @@ spec fn provisional(line: Int, units: Int, value: Money) -> [Provisional] {
 
 // A freight bill names one earlier delivery. The stock bears the share of that delivery's units
 // that are left, and the goods gone bear the rest.
-pub spec fn shares_freight(entries: [Entry], steps: [Step], moved: Movement, step: Step) -> Bool {
+spec fn shares_freight(entries: [Entry], steps: [Step], moved: Movement, step: Step) -> Bool {
   :freight(bill, reference) = moved else return true
   at = find_delivery(entries, reference) else return false
   before = latest_books(steps)

@@ -22,31 +22,10 @@ pub fn value(entries: [Entry]) -> List<Step> {
     every step in result { has_sensible_value(step.books) }
   }
 
-  // Sales and returns cost the average.
+  // Every movement is costed as rules.stet says.
   claim if succeeds {
     every at, step in result {
-      rules.leaves_at_average(entries[..at], result[..at], entries[at].movement, step)
-    }
-  }
-
-  // Each delivery settles the oldest provisional sales first.
-  claim if succeeds {
-    every at, step in result {
-      rules.settles_oldest_first(entries[..at], result[..at], step)
-    }
-  }
-
-  // Each settled sale takes its own share of the delivery's cost.
-  claim if succeeds {
-    every at, step in result {
-      rules.corrects_at_own_cost(result[..at], entries[at].movement, step)
-    }
-  }
-
-  // Freight is shared by how much of its delivery is left.
-  claim if succeeds {
-    every at, step in result {
-      rules.shares_freight(entries[..at], result[..at], entries[at].movement, step)
+      rules.follows(entries[..at], result[..at], entries[at].movement, step)
     }
   }
 
@@ -56,13 +35,13 @@ pub fn value(entries: [Entry]) -> List<Step> {
     invariant account.stock.quantity() == entries[..done].sum(e => units_added(e.movement))
     invariant account.money_spent == entries[..done].sum(e => money_paid(e.movement))
     invariant account.is_balanced()
-    invariant account.shows(rules.latest_books(steps))
-    invariant account.stock.average() == rules.latest_average(entries[..done], steps)
-    invariant account.stock.unsettled.items() == rules.waiting(entries[..done], steps)
-    invariant account.stock.received == rules.total_delivered(entries[..done])
-    invariant every reference: Text { remembers(account.stock, entries[..done], reference) }
+    invariant account.reflects(entries[..done], steps)
 
-    step = account.post(entry) catch reason { fail Refused { line: entry.line, reason } }
+    spec past = Past { entries: entries[..done], steps }
+    step = account.post(entry, proof_only(past)) catch reason {
+      fail Refused { line: entry.line, reason }
+    }
+
     steps.push(step)
   }
 
@@ -80,8 +59,28 @@ spec fn Account.shows(self, books: Books) -> Bool {
     and books.goods_gone == @goods_gone
 }
 
+// The account is as these entries and their steps would leave it.
+spec fn Account.reflects(self, entries: [Entry], steps: [Step]) -> Bool {
+  opaque
+  @shows(rules.latest_books(steps))
+    and @stock.average() == rules.latest_average(entries, steps)
+    and @stock.unsettled.items() == rules.waiting(entries, steps)
+    and @stock.received == rules.total_delivered(entries)
+    and every reference: Text { remembers(@stock, entries, reference) }
+}
+
+// What has been posted so far. Only proofs see it.
+spec data Past { entries: List<Entry>, steps: List<Step> }
+
 // After a failure, the account mustn't be used.
-fn Account.post(edit self, entry: Entry) -> Step {
+fn Account.post(edit self, entry: Entry, past: ProofOnly<Past>) -> Step {
+  proved require @reflects(past.entries, past.steps)
+
+  claim if succeeds { @reflects(past.entries + [entry], past.steps + [result]) }
+  claim if succeeds {
+    rules.follows(past.entries, past.steps, entry.movement, result)
+  }
+
   claim if succeeds {
     @stock.quantity() == old @stock.quantity() + units_added(entry.movement)
       and @money_spent == old @money_spent + money_paid(entry.movement)
@@ -90,14 +89,6 @@ fn Account.post(edit self, entry: Entry) -> Step {
   claim if succeeds and (old self).is_balanced() { @is_balanced() }
   claim if succeeds { result.money_spent == @money_spent and @shows(result.books) }
   claim if succeeds { has_sensible_value(result.books) }
-
-  // The queue changes just as the step says.
-  spec before = Books { quantity: old @stock.quantity(), stock_value: old @stock.value() }
-  claim if succeeds {
-    @stock.unsettled.items()
-      == rules.without_settled(old @stock.unsettled.items(), result.settlements)
-        + rules.oversold(entry.line, before, result.books)
-  }
 
   var settlements = List<Settlement>()
   match entry.movement {
@@ -126,6 +117,11 @@ fn Account.post(edit self, entry: Entry) -> Step {
     stock_value: @stock.value(),
     goods_gone: @goods_gone,
   }
+
+  // The queue changes just as the step says.
+  prove @stock.unsettled.items()
+    == rules.without_settled(old @stock.unsettled.items(), settlements)
+      + rules.oversold(entry.line, rules.latest_books(past.steps), books)
 
   Step { books, money_spent: @money_spent, settlements }
 }
