@@ -5,7 +5,7 @@
 import ./lot { Count, Lot, share }
 import ./movement { Amount, Books, Entry, Money, Movement }
 import ./rounding
-import ./stock { Provisional, Settlement }
+import ./stock { Provisional, Refusal, Settlement }
 import ./valuation { Step }
 
 pub spec fn follows(entries: [Entry], steps: [Step], moved: Movement, step: Step) -> Bool {
@@ -137,7 +137,7 @@ pub spec fn count_deliveries(entries: [Entry], reference: Str) -> Int {
   entries.count(entry => is_named(entry.movement, reference))
 }
 
-spec fn is_named(moved: Movement, reference: Str) -> Bool {
+pub spec fn is_named(moved: Movement, reference: Str) -> Bool {
   moved is :delivery(_, _, number) and number == reference and not reference.is_empty()
 }
 
@@ -147,4 +147,42 @@ pub spec fn total_delivered(entries: [Entry]) -> Int {
 
 pub spec fn units_delivered(moved: Movement) -> Int {
   if moved is :delivery(quantity, _, _) { quantity } else { 0 }
+}
+
+// The movement has this fault. "Too large" is only ruled out where every figure is sure to fit.
+pub spec fn may_refuse(entries: [Entry], moved: Movement, reason: Refusal) -> Bool {
+  opaque
+  match (reason, moved) {
+    (:unknown_delivery, :freight(_, reference)) => count_deliveries(entries, reference) == 0
+    (:ambiguous_delivery, :freight(_, reference)) => count_deliveries(entries, reference) > 1
+    (:too_large, _) => {
+      units = total_units(entries) + units_in(moved)
+      cents = total_cents(entries) + cents_in(moved)
+      dearest(units, cents) + units + cents > Int.max_value()
+    }
+    else => false
+  }
+}
+
+// What these units would cost, in cents, if each of them cost all the money in the list.
+pub spec fn dearest(units: Int, cents: Int) -> Int {
+  opaque
+  units * cents
+}
+
+pub spec fn total_units(entries: [Entry]) -> Int { entries.sum(entry => units_in(entry.movement)) }
+pub spec fn total_cents(entries: [Entry]) -> Int { entries.sum(entry => cents_in(entry.movement)) }
+
+pub spec fn units_in(moved: Movement) -> Int {
+  match moved {
+    :delivery(quantity, _, _) | :sale(quantity) | :supplier_return(quantity, _) => quantity
+    :freight(_, _) => 0
+  }
+}
+
+pub spec fn cents_in(moved: Movement) -> Int {
+  match moved {
+    :delivery(_, amount, _) | :supplier_return(_, amount) | :freight(amount, _) => amount.units
+    :sale(_) => 0
+  }
 }

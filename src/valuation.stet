@@ -1,6 +1,7 @@
 // The new valuation, which takes an item's movements through a Stock and keeps its books.
 must only panic explicitly
 
+import ./lot { Lot }
 import ./movement { Books, Entry, Money, Movement }
 import ./rules
 import ./stock { Refusal, Settlement, Stock }
@@ -29,6 +30,13 @@ pub fn value(entries: [Entry]) -> List<Step> {
     }
   }
 
+  // A list is only refused for a fault on the line that's named, so a sound one is accepted.
+  claim if fails refused {
+    any at, entry in entries {
+      entry.line == refused.line and rules.may_refuse(entries[..at], entry.movement, refused.reason)
+    }
+  }
+
   var account = Account {}, steps = List<Step>()
   for done, entry in entries {
     invariant steps.size == done
@@ -36,6 +44,7 @@ pub fn value(entries: [Entry]) -> List<Step> {
     invariant account.money_spent == entries[..done].sum(e => money_paid(e.movement))
     invariant account.is_balanced()
     invariant account.reflects(entries[..done], steps)
+    invariant account.is_bounded_by(entries[..done])
 
     spec past = Past { entries: entries[..done], steps }
     step = account.post(entry, proof_only(past)) catch reason {
@@ -69,26 +78,48 @@ spec fn Account.reflects(self, entries: [Entry], steps: [Step]) -> Bool {
     and every reference: Text { remembers(@stock, entries, reference) }
 }
 
+// No figure is larger than these entries could have made it.
+spec fn Account.is_bounded_by(self, entries: [Entry]) -> Bool {
+  opaque
+  units = rules.total_units(entries)
+  cents = rules.total_cents(entries)
+  @stock.shelf.quantity <= @stock.received <= units
+    and @stock.shortfall.quantity <= units
+    and @stock.shortfall.cost.units <= rules.dearest(units, cents)
+    and @stock.average().cost.units <= cents
+    and -cents <= @money_spent.units <= cents
+}
+
 // What has been posted so far. Only proofs see it.
 spec data Past { entries: List<Entry>, steps: List<Step> }
 
 // After a failure, the account mustn't be used.
 fn Account.post(edit self, entry: Entry, past: ProofOnly<Past>) -> Step {
-  proved require @reflects(past.entries, past.steps)
+  proved require @reflects(past.entries, past.steps), @is_bounded_by(past.entries), @is_balanced()
 
   claim if succeeds { @reflects(past.entries + [entry], past.steps + [result]) }
   claim if succeeds {
     rules.follows(past.entries, past.steps, entry.movement, result)
   }
 
+  claim if succeeds { @is_bounded_by(past.entries + [entry]) }
+  claim if fails reason { rules.may_refuse(past.entries, entry.movement, reason) }
   claim if succeeds {
     @stock.quantity() == old @stock.quantity() + units_added(entry.movement)
       and @money_spent == old @money_spent + money_paid(entry.movement)
   }
 
-  claim if succeeds and (old self).is_balanced() { @is_balanced() }
+  claim if succeeds { @is_balanced() }
   claim if succeeds { result.money_spent == @money_spent and @shows(result.books) }
   claim if succeeds { has_sensible_value(result.books) }
+
+  proof bounds_grow(
+    rules.total_units(past.entries),
+    rules.total_cents(past.entries),
+    rules.units_in(entry.movement),
+    rules.cents_in(entry.movement),
+    @stock.average(),
+  )
 
   var settlements = List<Settlement>()
   match entry.movement {
@@ -123,6 +154,11 @@ fn Account.post(edit self, entry: Entry, past: ProofOnly<Past>) -> Step {
     == rules.without_settled(old @stock.unsettled.items(), settlements)
       + rules.oversold(entry.line, rules.latest_books(past.steps), books)
 
+  // Without this step, the search for a proof is long.
+  prove every named: Text { remembers(@stock, past.entries + [entry], named) } by {
+    still_remembers(old @stock, @stock, past.entries, entry, named)
+  }
+
   Step { books, money_spent: @money_spent, settlements }
 }
 
@@ -133,6 +169,7 @@ fn Account.book(edit self, spent: Money, gone: Money) {
 
 // What the stock has noted about a reference is what these entries say.
 spec fn remembers(held: Stock, entries: [Entry], reference: Str) -> Bool {
+  opaque
   count = rules.count_deliveries(entries, reference)
   match held.deliveries.get(reference) {
     none => count == 0
@@ -176,4 +213,33 @@ spec fn money_paid(movement: Movement) -> Money {
     :supplier_return(_, credit) => -credit
     :sale(_) => 0
   }
+}
+
+// The bound leaves room for another movement, even if all of its units leave at the average.
+proof fn bounds_grow(units: Int, cents: Int, more_units: Int, more_cents: Int, average: Lot) {
+  require units >= 0, more_units >= 0, more_cents >= 0, average.cost.units <= cents
+
+  spec cost = lot.share(average.cost, more_units, average.quantity).units
+  spec bound = rules.dearest(units + more_units, cents + more_cents)
+  claim cost >= 0 and rules.dearest(units, cents) + cost <= bound
+  claim if units + more_units > 0 { cents + more_cents <= bound }
+
+  prove cost <= average.cost.units * more_units
+  prove average.cost.units * more_units <= cents * more_units
+}
+
+// What's noted about a reference only changes with a delivery that has it.
+proof fn still_remembers(before: Stock, after: Stock, entries: [Entry], next: Entry, named: Str) {
+  require remembers(before, entries, named)
+  require if not rules.is_named(next.movement, named) {
+    after.deliveries.get(named) == before.deliveries.get(named)
+  } else if before.deliveries.has(named) {
+    after.deliveries.get(named) is some(:several)
+  } else {
+    after.deliveries.get(named) is some(:one(quantity, received))
+      and quantity == rules.units_delivered(next.movement)
+      and received == rules.total_delivered(entries) + quantity
+  }
+
+  claim remembers(after, entries + [next], named)
 }

@@ -31,6 +31,28 @@ test "a refusal names its line" {
   }
 }
 
+test "a reference stays ambiguous however often it's used again" {
+  repeats = each(2..5)
+  deliveries = List.filled(repeats, Movement.delivery(1, 1, "A"))
+  expect steps_of(deliveries + [:freight(1, "A")]) fails Refused { reason: :ambiguous_delivery, .. }
+}
+
+test "the largest figures are accepted, and one more is refused" {
+  most = Money.units(Int.max_value())
+  units = Int.max_value()
+  expect final_books([:sale(units), :delivery(units, most, "")]) == Books { goods_gone: most }
+  expect final_books([:delivery(units, most, ""), :sale(units - 1)])
+    == Books { quantity: 1, stock_value: 0.01, goods_gone: most - 0.01 }
+
+  expect steps_of([:sale(units), :sale(1)]) fails Refused { line: 2, reason: :too_large }
+
+  // Only the goods gone pass the limit here.
+  expect steps_of([:delivery(units, most, ""), :sale(units), :sale(1)]) fails Refused {
+    line: 3,
+    reason: :too_large,
+  }
+}
+
 test "any movements are valued or refused, with no panic" (movements: List<Movement>) {
   _ = steps_of(movements) catch _ { return }
 }
