@@ -18,6 +18,10 @@ pub fn Comparison.new(name: Str, entries: [Entry]) -> Comparison {
     }
   }
 
+  // The entries alone decide the new valuation, and whether it's refused.
+  claim if succeeds { result.steps == valuation.value(entries) }
+  claim if fails refused { valuation.value(entries) fails reason and reason == refused }
+
   steps = valuation.value(entries)
   old_books = OldRoutine.value(entries.map(entry => entry.movement))
   Comparison { name, entries, steps, old_books }
