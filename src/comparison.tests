@@ -1,3 +1,4 @@
+import ./helpers { Event, movements_of }
 import ./movement { Movement }
 
 fn compare(movements: [Movement]) -> Comparison {
@@ -39,29 +40,6 @@ test "nothing that Python answers changes the new valuation" (answer: List<Books
     Books { quantity: 10, stock_value: 20 },
     Books { quantity: 6, stock_value: 12, goods_gone: 8 },
   ]
-}
-
-// Small numbers make the count cross zero often. A freight bill names the latest delivery.
-type Few = Int where 1 <= it <= 9
-type Event = buy(Few, cents: u16) | sell(Few) | send_back(Few, cents: u16) | bill(cents: u16)
-
-fn movements_of(events: [Event]) -> List<Movement> {
-  var movements = List<Movement>(), reference = ""
-  for at, event in events {
-    match event {
-      :buy(units, cents) => {
-        reference = "D{at}"
-        movements.push(:delivery(units, Money.units(cents), reference))
-      }
-      :sell(units) => movements.push(:sale(units))
-      :send_back(units, cents) => movements.push(:supplier_return(units, Money.units(cents)))
-      :bill(cents) => if not reference.is_empty() {
-        movements.push(:freight(Money.units(cents), reference))
-      }
-    }
-  }
-
-  movements
 }
 
 test "any list has the same new valuation, whatever Python answers" (

@@ -1,5 +1,9 @@
 // These tests run the real main, and the real Python, on a simulated machine.
 import server/scenarios { CommandResult, run_command, start_command }
+import ./helpers { Event, movements_of }
+import ./movement { Books, Entry, Money, Movement }
+import ./old_routine { OldRoutine }
+import ./plain_report
 
 const sample: Str = embed "../sample/movements.csv"
 const summary: Str = embed "../sample/summary.txt"
@@ -92,4 +96,68 @@ test "a reader that goes away ends the tool with 141" with scenarios {
     process.close_output()
     expect process.wait_for_exit(1m) == 141
   })
+}
+
+fn csv_cells(moved: Movement) -> Text {
+  match moved {
+    :delivery(quantity, cost, reference) => "delivery,{quantity},{cost},{reference}"
+    :sale(quantity) => "sale,{quantity},,"
+    :supplier_return(quantity, credit) => "return,{quantity},{credit},"
+    :freight(bill, reference) => "freight,,{bill},{reference}"
+  }
+}
+
+// Writes a list in which the items take turns, and returns it with each item's entries.
+fn mixed_list(items: [List<Event>]) -> (Text, Map<Text, List<Entry>>) {
+  histories = items.map(events => movements_of(events))
+  var list = "{header}", line = 1, entries = Map<Text, List<Entry>>()
+  for turn in 0..histories.sum(history => history.size) {
+    for index, history in histories {
+      moved = history.get(turn) else continue
+      name = "item{histories.size - index}"  // The names aren't in order.
+      line += 1
+      list.add("{name},{csv_cells(moved)}\n")
+      entries.get_or_insert(name, []).push(Entry { line, movement: moved })
+    }
+  }
+
+  (list, entries)
+}
+
+test "every figure that's printed is the valuations' own" (items: [List<Event>; 3]) with scenarios {
+  (list, by_item) = mixed_list(items)
+  expected = plain_report.lines(by_item.map((name, entries) => Comparison {
+    name,
+    entries,
+    steps: valuation.value(entries),
+    old_books: OldRoutine.value(entries.map(entry => entry.movement)),
+  }))
+
+  with_tool(() => {
+    ran = run_command("--trace", input: list)
+    expect ran.exit_code == 0 and ran.stderr == ""
+    expect plain_report.without_layout(ran.stdout) == expected
+  })
+}
+
+type Figures = (i32, i32, i32)
+
+test "the new figures are printed as they are, whatever Python answers" (
+  items: [List<Event>; 3],
+  answers: [List<Figures>; 3],
+) {
+  (list, by_item) = mixed_list(items)
+  var expected = List<Comparison>()
+  for name, entries in by_item {
+    old_books = answers[expected.size].first_items(entries.size).map(((quantity, value, gone)) => {
+      Books { quantity, stock_value: Money.units(value), goods_gone: Money.units(gone) }
+    })
+
+    OldRoutine.value.answer_next(old_books)
+    expected.push(Comparison { name, entries, steps: valuation.value(entries), old_books })
+  }
+
+  compared = compare_items(list)
+  printed = report.summary(compared) + compared.filter_map(item => report.trace_of(item)).join("")
+  expect plain_report.without_layout(printed) == plain_report.lines(expected)
 }

@@ -1,0 +1,25 @@
+// Makes sound lists of movements from generated values.
+import ./movement { Money, Movement }
+
+// Small numbers make the count cross zero often. A freight bill names the latest delivery.
+pub type Few = Int where 1 <= it <= 9
+pub type Event = buy(Few, cents: u16) | sell(Few) | send_back(Few, cents: u16) | bill(cents: u16)
+
+pub fn movements_of(events: [Event]) -> List<Movement> {
+  var movements = List<Movement>(), reference = ""
+  for at, event in events {
+    match event {
+      :buy(units, cents) => {
+        reference = "D{at}"
+        movements.push(:delivery(units, Money.units(cents), reference))
+      }
+      :sell(units) => movements.push(:sale(units))
+      :send_back(units, cents) => movements.push(:supplier_return(units, Money.units(cents)))
+      :bill(cents) => if not reference.is_empty() {
+        movements.push(:freight(Money.units(cents), reference))
+      }
+    }
+  }
+
+  movements
+}
