@@ -14,3 +14,16 @@ grep -q 'on line 2' err
 
 "$PROGRAM" --trace < "$sample/movements.csv" > out
 { cat "$sample/summary.txt"; echo; cat "$sample/traces.txt"; } | diff - out
+
+code=0
+"$PROGRAM" --no-such-option < /dev/null > out 2> err || code=$?
+test "$code" = 2
+test ! -s out
+
+# Not every system has a device that's always full.
+if [ -c /dev/full ]; then
+  code=0
+  "$PROGRAM" "$sample/movements.csv" > /dev/full 2> err || code=$?
+  test "$code" = 3
+  grep -q 'the output is incomplete' err
+fi
