@@ -102,21 +102,10 @@ proof fn split_is_near(
   claim is_near(taken, part, cost, quantity, half_cents + 1)
   claim is_near(amount - taken, units - part, cost, quantity, half_cents + 1)
 
-  error = amount.units * quantity - cost.units * units
   rounded_by = taken.units * units - amount.units * part
-  part_error = taken.units * quantity - cost.units * part
-  limit = half_cents * quantity
-  prove quantity > 0 and -limit <= 2 * error <= limit
   prove -units <= 2 * rounded_by <= units
-  prove units * part_error == part * error + rounded_by * quantity
-  prove -units * quantity <= 2 * rounded_by * quantity <= units * quantity
-  prove -units * limit <= 2 * part * error <= units * limit
-  prove -units * limit <= 2 * (units - part) * error <= units * limit
-  prove -limit - quantity <= 2 * part_error <= limit + quantity
-  prove -limit - quantity <= 2 * (error - part_error) <= limit + quantity
   if cost.units % quantity == 0 {
     price = cost.units / quantity
-    prove amount.units == price * units
     prove taken.units == price * part
   }
 }

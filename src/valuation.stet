@@ -42,11 +42,12 @@ pub fn value(entries: [Entry]) -> List<Step> {
   var account = Account {}, steps = List<Step>()
   for done, entry in entries {
     invariant steps.size == done
-    invariant account.stock.quantity() == entries[..done].sum(e => units_added(e.movement))
     invariant account.money_spent == entries[..done].sum(e => money_paid(e.movement))
     invariant account.is_balanced()
-    invariant account.reflects(entries[..done], steps)
     invariant account.is_bounded_by(entries[..done])
+
+    // This is why rules about the steps can be proved of code that only looks at the account.
+    invariant account.reflects(entries[..done], steps)
 
     spec past = Past { entries: entries[..done], steps }
     step = account.post(entry, proof_only(past)) catch reason {

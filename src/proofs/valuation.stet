@@ -54,9 +54,6 @@ proof fn bounds_grow(units: Int, cents: Int, more_units: Int, more_cents: Int, a
   spec bound = rules.dearest(units + more_units, cents + more_cents)
   claim cost >= 0 and rules.dearest(units, cents) + cost <= bound
   claim if units + more_units > 0 { cents + more_cents <= bound }
-
-  prove cost <= average.cost.units * more_units
-  prove average.cost.units * more_units <= cents * more_units
 }
 
 // What's noted about a reference only changes with a delivery that has it.
