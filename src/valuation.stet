@@ -15,6 +15,8 @@ pub data Refused { line: Int, reason: Refusal }
 
 // Returns a step for each of one item's entries.
 pub fn value(entries: [Entry]) -> List<Step> {
+  claim never panics
+  claim terminates
   claim if succeeds { result.size == entries.size }
   claim if succeeds {
     every at, step in result { is_balanced(step, entries[..at + 1]) }
