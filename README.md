@@ -64,23 +64,40 @@ that can't be read, and 3 if output was lost. A divergence isn't an error.
 NOTES.md has the details, and the questions that the brief left open.
 
 ## What's proved
-These are about the new valuation, for every list that it accepts.
+These hold for the new valuation of any one item's movements. The proofs start after the CSV has been
+read, and stop at the figures and corrections that the tables are made from. The claims are on `value`
+in src/valuation.stet and in src/comparison.stet, and src/rules.stet spells out the costing.
 - After every movement, an item's money spent equals its stock value plus the cost of its goods gone,
   to the cent. Money spent is the sum of its deliveries and freight, less its credits.
 - An item with no stock and no unsettled sales has no value, and goods on the shelf are never worth
   less than nothing.
-- A delivery settles the oldest provisional sales first, and nothing is shelved while one waits.
+- A sale or a return costs the average, or the last known one if the shelf is empty, to the nearest
+  cent. The goods gone bear the difference between that and a return's credit.
+- A delivery settles as many waiting units as it can, and nothing is shelved while one waits. Its
+  corrections name the oldest provisional sales first, each with its own line, units and provisional
+  cost, and only the last may be settled in part. The goods gone change by just those corrections.
+- Together, the settled units cost their share of the delivery to the nearest cent, and each sale takes
+  its share of what the earlier ones left. That's exact if the delivery's unit cost is whole cents.
+  Otherwise the first sale is within a cent of its exact cost, and each later one within half a cent
+  more, so rounding can add up over many sales (see NOTES.md).
 - What's left of a delivery into empty or negative stock is shelved at that delivery's cost, to the
   nearest cent.
+- The stock bears a freight bill's share for its delivery's units that are left, to the nearest cent,
+  taking goods to leave oldest first. The goods gone bear the rest.
+- Costing always finishes, and never overflows or panics. It only refuses a freight bill that doesn't
+  name exactly one earlier delivery, or figures that are too large, and it names the line. An item is
+  never too large while its quantities add up to at most 100 million, and its amounts do too.
+- Nothing that the old routine answers changes the new figures, the corrections or a refusal. If Python
+  crashes, or its answer has the wrong type or is too long, the command stops with no tables.
 - The first divergence is the first movement after which the quantity, the stock value or the goods
   gone differ, or the old figures are too large to count.
-- Costing never overflows. It refuses a figure that doesn't fit.
 
 ## What's only tested
-- What a sale or a return costs, how a correction is divided among sales, and how freight is shared.
-  These are compared with a simple model on generated movements.
-- That a sound list is accepted, and that each refusal is justified.
-- Reading the CSV, the profit overstated, unit costs, totals and the printed tables.
-- The Python, of which nothing is proved. Its answer's types and length are checked on every call.
+- That larger figures than those are accepted until they don't fit in 64 bits.
+- Reading the CSV, sorting its rows into items, the messages and the exit codes.
+- The profit overstated, unit costs, totals and the printed tables. Every printed figure is compared
+  with a plain version's on generated lists, with the real Python and with made-up answers.
+- The Python, of which nothing is proved. It's compared with a model on generated movements, and its
+  answer's types and length are checked on every call.
 
 A million movements of 5,000 items take about 12 seconds and 320 MB.
