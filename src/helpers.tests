@@ -23,3 +23,10 @@ pub fn movements_of(events: [Event]) -> List<Movement> {
 
   movements
 }
+
+// Each round multiplies the old routine's error by eight, so it passes 64 bits in about twenty.
+pub fn compounding(rounds: Int) -> List<Event> {
+  var events: List<Event> = [:buy(1, 100)]
+  for _ in 0..rounds { events.append([:sell(9), :buy(9, 0)]) }
+  events
+}

@@ -1,6 +1,6 @@
 // These tests run the real main, and the real Python, on a simulated machine.
 import server/scenarios { CommandResult, run_command, start_command }
-import ./helpers { Event, movements_of }
+import ./helpers { Event, compounding, movements_of }
 import ./movement { Books, Entry, Money, Movement }
 import ./old_routine { OldRoutine }
 import ./plain_report
@@ -124,7 +124,7 @@ fn mixed_list(items: [List<Event>]) -> (Text, Map<Text, List<Entry>>) {
   (list, entries)
 }
 
-test "every figure that's printed is the valuations' own" (items: [List<Event>; 3]) with scenarios {
+fn check_printed(items: [List<Event>]) {
   (list, by_item) = mixed_list(items)
   expected = plain_report.lines(by_item.map((name, entries) => Comparison {
     name,
@@ -140,19 +140,22 @@ test "every figure that's printed is the valuations' own" (items: [List<Event>; 
   })
 }
 
-type Figures = (i32, i32, i32)
+test "every figure that's printed is the valuations' own" (items: [List<Event>; 3]) with scenarios {
+  check_printed(items)
+}
+
+test "each figure is printed until it's too large" with scenarios {
+  check_printed(List.filled(6, compounding(each(16..=21))))
+}
 
 test "the new figures are printed as they are, whatever Python answers" (
   items: [List<Event>; 3],
-  answers: [List<Figures>; 3],
+  answers: [List<Books>; 3],
 ) {
   (list, by_item) = mixed_list(items)
   var expected = List<Comparison>()
   for name, entries in by_item {
-    old_books = answers[expected.size].first_items(entries.size).map(((quantity, value, gone)) => {
-      Books { quantity, stock_value: Money.units(value), goods_gone: Money.units(gone) }
-    })
-
+    old_books = answers[expected.size].first_items(entries.size)
     OldRoutine.value.answer_next(old_books)
     expected.push(Comparison { name, entries, steps: valuation.value(entries), old_books })
   }

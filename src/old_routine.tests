@@ -1,5 +1,5 @@
 // These call the real Python, and record what it does, faults and all.
-import ./helpers { Event, movements_of }
+import ./helpers { Event, compounding, movements_of }
 import ./movement { Money }
 
 fn final_books(movements: [Movement]) -> Books? { OldRoutine.value(movements).last() }
@@ -32,35 +32,54 @@ test "the list stops before figures that don't fit" {
     == [largest]
 }
 
-test "it keeps one moving average, whatever the sign of the count" (events: List<Event>) {
-  movements = movements_of(events)
-  var books = Books {}, average = Books { quantity: 1 }, expected = List<Books>()
+// The old routine in whole cents. Like the port, it stops before the first figure that doesn't fit.
+fn model_books(movements: [Movement]) -> List<Books> {
+  var count = 0, value: i128 = 0, gone: i128 = 0, history = List<Books>()
+  var average_cents: i128 = 0, average_units: i128 = 1
   for moved in movements {
     match moved {
       :delivery(quantity, cost, _) => {
-        books.quantity += quantity
-        books.stock_value += cost
+        count += quantity
+        value += cost.units
       }
       :sale(quantity) => {
-        twice = 2 * i128(average.stock_value.units) * quantity * average.quantity.sign()
-        count = i128(average.quantity.abs())
-        cost = Money.units(Int((twice + count).floor_div(2 * count)))
-        books.quantity -= quantity
-        books.stock_value -= cost
-        books.goods_gone += cost
+        cost = (2 * average_cents * quantity + average_units).floor_div(2 * average_units)
+        count -= quantity
+        value -= cost
+        gone += cost
       }
       :supplier_return(quantity, credit) => {
-        books.quantity -= quantity
-        books.stock_value -= credit
+        count -= quantity
+        value -= credit.units
       }
-      :freight(bill, _) => books.stock_value += bill
+      :freight(bill, _) => value += bill.units
     }
 
-    if books.quantity != 0 { average = books }
-    expected.push(books)
+    if count != 0 {
+      average_cents = value * count.sign()
+      average_units = count.abs()
+    }
+
+    if max(value.abs(), gone.abs()) > Int.max_value() { break }
+    history.push(Books {
+      quantity: count,
+      stock_value: Money.units(Int(value)),
+      goods_gone: Money.units(Int(gone)),
+    })
   }
 
-  expect OldRoutine.value(movements) == expected
+  history
+}
+
+test "it keeps one moving average, whatever the sign of the count" (events: List<Event>) {
+  movements = movements_of(events)
+  expect OldRoutine.value(movements) == model_books(movements)
+}
+
+test "it stops where the model does when small movements compound" {
+  movements = movements_of(compounding(25))
+  expect OldRoutine.value(movements) == model_books(movements)
+  expect model_books(movements).size < movements.size
 }
 
 test "half a cent goes up, even if the average is negative" {

@@ -53,7 +53,7 @@ fn divergences(items: [Comparison]) -> List<Text> {
   }
 
   known = items.filter_map(item => profit(item, item.steps.size - 1))
-  rows.push(if known.size == items.size { "Total {known.sum()}" } else { "Total too large" })
+  rows.push(if known.size == items.size { "Total {total(known)}" } else { "Total too large" })
   rows
 }
 
@@ -88,7 +88,8 @@ fn first_difference(item: Comparison) -> Int? {
 }
 
 fn profit(item: Comparison, at: Int) -> Money? {
-  item.steps[at].books.goods_gone - (try item.old_books.get(at)).goods_gone
+  old_books = try item.old_books.get(at)
+  from_cents(i128(item.steps[at].books.goods_gone.units) - old_books.goods_gone.units)
 }
 
 fn described(moved: Movement) -> Text {
@@ -105,16 +106,21 @@ fn figures(books: Books) -> Text {
 }
 
 fn totals(items: [Books]) -> Text {
-  "{items.sum(books => books.stock_value)} {items.sum(books => books.goods_gone)}"
+  "{total(items.map(books => books.stock_value))} {total(items.map(books => books.goods_gone))}"
 }
+
+fn total(amounts: [Money]) -> Text { shown(from_cents(amounts.sum(amount => i128(amount.units)))) }
+
+fn from_cents(cents: i128) -> Money? { Money.units(try Int.of(cents)) }
 
 // It has four places, and a half goes away from zero.
 fn unit_cost(books: Books) -> Text {
   if books.quantity == 0 { return "-" }
-  count = books.quantity.abs()
-  size = (200 * books.stock_value.units.abs() + count) / (2 * count)
+  count = i128(books.quantity).abs()
+  size = (200 * i128(books.stock_value.units).abs() + count) / (2 * count)
   sign = if size > 0 and (books.stock_value < 0) != (books.quantity < 0) { "-" } else { "" }
-  "{sign}{size / 10_000}.{(size % 10_000).zero_pad(4)}"
+  if Int.of(if sign == "-" { -size } else { size }) is none { return "too large" }
+  "{sign}{size / 10_000}.{Int(size % 10_000).zero_pad(4)}"
 }
 
 fn shown(amount: Money?) -> Text { "{amount else return "too large"}" }
