@@ -56,3 +56,8 @@ test "a bad cell is refused, and never rounded" {
   ) fails csv.RecordError { column: "amount", .. }
   expect read(header + "rice,delivery,1,1,000.00,D1") fails csv.ParseError { line: 2, .. }
 }
+
+test "a no-break space after a name doesn't make another item" {
+  items = read(header + "rice,delivery,10,20,\nrice\u{a0},sale,10,,\n")
+  expect items.keys() == ["rice"]
+}
