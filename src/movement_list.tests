@@ -61,3 +61,38 @@ test "a no-break space after a name doesn't make another item" {
   items = read(header + "rice,delivery,10,20,\nrice\u{a0},sale,10,,\n")
   expect items.keys() == ["rice"]
 }
+
+// This draws from all that Unicode calls white space.
+fn spaces(choices: [u8]) -> Text {
+  kinds = "\t\n\u{b}\u{c}\r \u{85}\u{a0}\u{1680}\u{2000}\u{2001}\u{2002}\u{2003}\u{2004}\u{2005}"
+    + "\u{2006}\u{2007}\u{2008}\u{2009}\u{200a}\u{2028}\u{2029}\u{202f}\u{205f}\u{3000}"
+  chars = kinds.char_list()
+  choices.map(choice => "{chars[Int(choice) % chars.size]}").join("")
+}
+
+fn padded(cell: Str, before: [u8], after: [u8]) -> Text {
+  "\"{spaces(before)}{cell}{spaces(after)}\""
+}
+
+test "no kind of space around a name, a reference or a heading matters" (
+  before: List<u8>,
+  after: List<u8>,
+) {
+  headings = ["item", "kind", "quantity", "amount", "reference"]
+  name = padded("brown rice", before, after)
+  reference = padded("D 1", before, after)
+  items = read(
+    headings.map(heading => padded(heading, before, after)).join(",")
+      + "\n{name},delivery,10,20,{reference}\nbrown rice,sale,1,,\n{name},freight,,5,{reference}"
+  )
+
+  expect items.keys() == ["brown rice"]
+  expect items.values()[0].map(entry => entry.movement)
+    == [:delivery(10, 20, "D 1"), :sale(1), :freight(5, "D 1")]
+}
+
+test "a name or a freight bill's reference that's only spaces is refused" (choices: List<u8>) {
+  blank = padded("", choices, [])
+  expect read(header + "{blank},sale,1,,") fails csv.RecordError { column: "item", .. }
+  expect read(header + "rice,freight,,5,{blank}") fails BadLine { line: 2, .. }
+}
