@@ -33,7 +33,8 @@ SPEC.md is a short brief. These answers were chosen here, and the owner may want
 - Each share of a cost is rounded to the nearest cent, with halves going up, and the last units take
   what's left. Unit costs are only rounded for printing.
 - Items are listed in the order that they first appear. Names and references are matched exactly, apart
-  from spaces around them. Column names may be in any case, and the reference column may be left out.
+  from spaces of any kind around them. Column names may be in any case, and the reference column may be
+  left out.
 - Deliveries of different items may share a reference. Two of the same item may too, but a later freight
   bill that names it is refused.
 - No amount may be negative, and a sale with an amount is refused, so that nobody takes it for a cost.
