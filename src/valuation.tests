@@ -204,3 +204,9 @@ test "the old routine agrees to the cent until something is oversold" (trades: L
 
   expect steps_of(movements).map(step => step.books) == OldRoutine.value(movements)
 }
+
+test "a large sale doesn't bear the rounding of the small ones before it" {
+  sales = List.filled(1000, Movement.sale(1)) + [:sale(1000)]
+  steps = steps_of(sales + [:delivery(2000, 4.80, "")])
+  expect steps.last()?.settlements.last()?.actual_cost == 2.40
+}
