@@ -4,12 +4,10 @@ import ./lot { share }
 import ./movement { Money }
 import ./stock { Settlement, divides, total_actual, total_quantity }
 
-// The first sale is within a cent of its exact cost, and each later one within half a cent more.
+// Each sale is within a cent of its exact cost, however many came before it.
 pub spec fn all_near(settlements: [Settlement], cost: Money, quantity: Int) -> Bool {
   opaque
-  every at, sale in settlements {
-    is_near(sale.actual_cost, sale.quantity, cost, quantity, at + 2)
-  }
+  every sale in settlements { is_near(sale.actual_cost, sale.quantity, cost, quantity, 2) }
 }
 
 pub proof fn shares_are_near(cost: Money, quantity: Int, settled: Int, settlements: [Settlement]) {
