@@ -15,10 +15,6 @@ SPEC.md is a short brief. These answers were chosen here, and the owner may want
 - **How much of a late freight bill belongs to the stock?** The share of its delivery's units that are
   still on the shelf, taking goods to leave oldest first. The rest is a cost of goods gone.
 - **Can a freight bill come before its delivery?** No. The brief only has late ones, so it's refused.
-- **May rounding pile up on the later sales that a delivery settles?** It does today. Each takes its
-  share of what the earlier ones left, as sales from the shelf do, so each earlier sale can move it by
-  half a cent. If 2,000 units for 4.80 settle 1,000 sales of one and then a sale of 1,000, that sale
-  shows 4.80 and not 2.40. It only affects the trace's "corrects" lines, and no total.
 
 ## Rules that must always hold
 1. Money spent equals stock value plus the cost of goods gone, to the cent, after every movement.
@@ -31,7 +27,8 @@ SPEC.md is a short brief. These answers were chosen here, and the owner may want
 
 ## Other rules
 - Each share of a cost is rounded to the nearest cent, with halves going up, and the last units take
-  what's left. Unit costs are only rounded for printing.
+  what's left. For the sales that one delivery settles, it's the running total that's rounded. Unit
+  costs are only rounded for printing.
 - Items are listed in the order that they first appear. Names and references are matched exactly, apart
   from spaces of any kind around them. Column names may be in any case, and the reference column may be
   left out.

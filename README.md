@@ -76,10 +76,8 @@ in src/valuation.stet and in src/comparison.stet, and src/rules.stet spells out 
 - A delivery settles as many waiting units as it can, and nothing is shelved while one waits. Its
   corrections name the oldest provisional sales first, each with its own line, units and provisional
   cost, and only the last may be settled in part. The goods gone change by just those corrections.
-- Together, the settled units cost their share of the delivery to the nearest cent, and each sale takes
-  its share of what the earlier ones left. That's exact if the delivery's unit cost is whole cents.
-  Otherwise the first sale is within a cent of its exact cost, and each later one within half a cent
-  more, so rounding can add up over many sales (see NOTES.md).
+- Together, the settled units cost their share of the delivery to the nearest cent. Each correction is
+  less than a cent from what its units cost at the delivery's unit cost, however many there are.
 - What's left of a delivery into empty or negative stock is shelved at that delivery's cost, to the
   nearest cent.
 - The stock bears a freight bill's share for its delivery's units that are left, to the nearest cent,

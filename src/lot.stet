@@ -8,6 +8,16 @@ pub type Count = Int where it >= 0
 
 pub data Lot { quantity: Count = 0, cost: Amount = 0 }
 
+// Returns some units' share of the cost, to the nearest cent.
+pub fn Lot.cost_of(self, quantity: Count) -> Amount {
+  require quantity <= @quantity
+
+  claim result == share(@cost, quantity, @quantity)
+
+  if quantity == 0 { return 0 }
+  @cost.mul_div(quantity, @quantity, :half_up) else never
+}
+
 // Removes some units, with their share of the cost to the nearest cent, and returns them.
 pub fn Lot.split_off(edit self, quantity: Count) -> Lot {
   require quantity <= @quantity
@@ -18,8 +28,7 @@ pub fn Lot.split_off(edit self, quantity: Count) -> Lot {
   claim is_share(result, old self)
   claim if quantity > 0 and @quantity == 0 { @cost == 0 }
 
-  if quantity == 0 { return Lot {} }
-  cost = @cost.mul_div(quantity, @quantity, :half_up) else never
+  cost = @cost_of(quantity)
   @quantity -= quantity
   @cost -= cost
   Lot { quantity, cost }

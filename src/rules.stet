@@ -57,7 +57,7 @@ spec fn corrects_at_own_cost(steps: [Step], moved: Movement, step: Step) -> Bool
   before = latest_books(steps)
   settled = min(quantity, max(-before.quantity, 0))
   correction = stock.total_actual(step.settlements) - stock.total_provisional(step.settlements)
-  stock.divides(share(cost, settled, quantity), settled, step.settlements)
+  stock.divides(cost, quantity, settled, step.settlements)
     and rounding.all_near(step.settlements, cost, quantity)
     and step.books.goods_gone == before.goods_gone + correction
 }

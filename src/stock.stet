@@ -130,7 +130,7 @@ pub fn Stock.receive(
 
   // It settles as many units as it can, and each sale takes its own share of what they cost.
   spec settled = min(quantity, old @shortfall.quantity)
-  claim if succeeds { divides(lot.share(cost, settled, quantity), settled, result) }
+  claim if succeeds { divides(cost, quantity, settled, result) }
   claim if succeeds { rounding.all_near(result, cost, quantity) }
 
   // However wrong the provisional costs were, they don't leak into the goods that are shelved.
@@ -142,7 +142,7 @@ pub fn Stock.receive(
   needed = surplus.split_off(min(quantity, @shortfall.quantity))
   shelf = @shelf.checked_add(surplus) else fail Refusal.too_large
 
-  settlements = @settle(needed)
+  settlements = @settle(delivery, needed.quantity)
   proof rounding.shares_are_near(cost, quantity, needed.quantity, settlements)
   @last_known = delivery
   @shelf = shelf
@@ -191,35 +191,31 @@ pub fn Stock.add_freight(edit self, bill: Amount, reference: Str) -> Amount {
   freight.cost
 }
 
-fn Stock.settle(edit self, goods: Lot) -> List<Settlement> {
-  require goods.quantity <= @shortfall.quantity, goods.quantity > 0 or goods.cost == 0
+// Settles `needed` units from the delivery. It's their running total that's rounded, so that one
+// sale's rounding can't pile up on the next.
+fn Stock.settle(edit self, delivery: Lot, needed: Count) -> List<Settlement> {
+  require needed <= @shortfall.quantity, needed <= delivery.quantity
 
   claim identical(self, Stock { ..old self, unsettled: @unsettled, shortfall: @shortfall })
-  claim @shortfall.quantity == old @shortfall.quantity - goods.quantity
-  claim total_actual(result) == goods.cost
+  claim @shortfall.quantity == old @shortfall.quantity - needed
   claim @shortfall.cost + total_provisional(result) == old @shortfall.cost
   claim settles_oldest_first(old @unsettled.items(), result, @unsettled.items())
-  claim divides(goods.cost, goods.quantity, result)
+  claim divides(delivery.cost, delivery.quantity, needed, result)
 
-  var left = copy goods, settlements = List<Settlement>()
-  while left.quantity > 0 {
-    invariant left.quantity > 0 or left.cost == 0
-    invariant @shortfall.quantity - left.quantity == old @shortfall.quantity - goods.quantity
-    invariant total_actual(settlements) + left.cost == goods.cost
-    invariant total_quantity(settlements) + left.quantity == goods.quantity
-    invariant every at in 0..settlements.size {
-      takes_share(goods.cost, goods.quantity, settlements[..at], settlements[at])
-    }
-
+  var settled: Count = 0, settlements = List<Settlement>()
+  while settled < needed {
+    invariant settled <= needed and @shortfall.quantity == old @shortfall.quantity - settled
+    invariant divides(delivery.cost, delivery.quantity, settled, settlements)
     invariant settles_oldest_first(old @unsettled.items(), settlements, @unsettled.items())
-    invariant left.quantity == 0 or settlements.size + @unsettled.size == old @unsettled.size
+    invariant settled == needed or settlements.size + @unsettled.size == old @unsettled.size
 
     var oldest = @unsettled.pop_front() else panic("the shortfall is made of unsettled sales")
-    quantity = min(left.quantity, oldest.goods.quantity)
+    quantity = min(needed - settled, oldest.goods.quantity)
     provisional_cost = oldest.goods.split_off(quantity).cost
-    actual_cost = left.split_off(quantity).cost
+    actual_cost = delivery.cost_of(settled + quantity) - delivery.cost_of(settled)
     settlements.push(Settlement { line: oldest.line, quantity, provisional_cost, actual_cost })
 
+    settled += quantity
     @shortfall.quantity -= quantity
     @shortfall.cost -= provisional_cost
     if oldest.goods.quantity > 0 { @unsettled.push_front(oldest) }
@@ -240,20 +236,21 @@ pub spec fn total_quantity(settlements: [Settlement]) -> Int {
   settlements.sum(settlement => settlement.quantity)
 }
 
-// The settlements use up these goods, and each takes its share of what the earlier ones left.
-pub spec fn divides(cost: Money, quantity: Int, settlements: [Settlement]) -> Bool {
-  total_quantity(settlements) == quantity
-    and total_actual(settlements) == cost
+// The settlements use `settled` of a delivery's units. After each one, the units so far have cost
+// their share of the delivery.
+pub spec fn divides(cost: Money, quantity: Int, settled: Int, settlements: [Settlement]) -> Bool {
+  total_quantity(settlements) == settled
+    and total_actual(settlements) == lot.share(cost, settled, quantity)
     and every at, settlement in settlements {
       takes_share(cost, quantity, settlements[..at], settlement)
     }
 }
 
 spec fn takes_share(cost: Money, quantity: Int, earlier: [Settlement], next: Settlement) -> Bool {
-  cost_left = cost - total_actual(earlier)
-  units_left = quantity - total_quantity(earlier)
-  0 < next.quantity <= units_left
-    and next.actual_cost == lot.share(cost_left, next.quantity, units_left)
+  before = total_quantity(earlier)
+  next.quantity > 0
+    and next.actual_cost
+      == lot.share(cost, before + next.quantity, quantity) - lot.share(cost, before, quantity)
 }
 
 // The settlements clear sales from the front of the queue, and then perhaps part of one more. The

@@ -45,14 +45,11 @@ test "short deliveries settle the oldest sales first" {
   expect stock.quantity() == 0 and stock.value() == 0
 }
 
-test "each settled sale takes its share of what the earlier ones left" {
+test "the odd cents of a delivery are spread over the sales that it settles" {
   var stock = Stock()
-  for line in 0..1000 { _ = stock.remove(line, 1) }
-  _ = stock.remove(1000, 1000)
-
-  // A unit costs 0.24 of a cent, so every small sale rounds down, and the large one bears it all.
-  costs = stock.receive(2000, 4.80).map(settlement => settlement.actual_cost)
-  expect costs[..1000].all(cost => cost == 0) and costs.last() == 4.80
+  for line in 0..6 { _ = stock.remove(line, 1) }
+  costs = stock.receive(7, 0.10).map(settlement => settlement.actual_cost)
+  expect costs == [0.01, 0.02, 0.01, 0.02, 0.01, 0.02] and stock.value() == 0.01
 }
 
 test "freight is shared between the units that are left and those that have gone" {

@@ -97,15 +97,15 @@ fn Model.buy(edit self, units: Int, cents: Int) -> List<Settlement> {
   @deliveries.push(units)
   @average = (cents, units)
 
-  var settled = List<Settlement>(), units_left = needed, cents_left = cents - shelved_cents
+  var settled = List<Settlement>(), units_used = 0, cents_used = 0
   for edit sale in @waiting {
-    covered = min(sale.1, units_left)
+    covered = min(sale.1, needed - units_used)
     if covered == 0 { break }
     guessed = nearest(sale.2, covered, sale.1)
     @gone -= guessed
-    actual = nearest(cents_left, covered, units_left)
-    units_left -= covered
-    cents_left -= actual
+    units_used += covered
+    actual = nearest(cents, units_used, units) - cents_used
+    cents_used += actual
     settled.push(Settlement {
       line: sale.0,
       quantity: covered,
