@@ -96,3 +96,8 @@ test "a name or a freight bill's reference that's only spaces is refused" (choic
   expect read(header + "{blank},sale,1,,") fails csv.RecordError { column: "item", .. }
   expect read(header + "rice,freight,,5,{blank}") fails BadLine { line: 2, .. }
 }
+
+test "two other columns may have the same name" {
+  items = read("date,item,kind,quantity,amount,date\n4 Jan,oil,sale,3,,6 Jan\n")
+  expect items.get("oil") == [Entry { line: 2, movement: :sale(3) }]
+}
