@@ -101,3 +101,32 @@ test "two other columns may have the same name" {
   items = read("date,item,kind,quantity,amount,date\n4 Jan,oil,sale,3,,6 Jan\n")
   expect items.get("oil") == [Entry { line: 2, movement: :sale(3) }]
 }
+
+// With so few headings, they often repeat. A heading may take two lines, as it can in a
+// spreadsheet.
+table Other | heading: Str | line_breaks: Int {
+  note      | "note"       | 0
+  loud_note | " NOTE"      | 0
+  untitled  | ""           | 0
+  numbered  | "1 note"     | 0
+  wrapped   | "\"a,\nb\""  | 1
+}
+
+test "other columns never matter, whatever their names and places" (others: List<(Other, u8)>) {
+  var headings: List<Text> = ["item", "kind", "quantity", "amount", "reference"]
+  var cells: List<Text> = ["oil", "delivery", "3", "6", "D1"]
+  for (other, place) in others {
+    at = Int(place) % (cells.size + 1)
+    headings.insert(at, other.heading)
+    cells.insert(at, "7")
+  }
+
+  line = 2 + others.sum(((other, _)) => other.line_breaks)
+  expect read("{headings.join(",")}\n{cells.join(",")}").values()
+    == [[Entry { line, movement: :delivery(3, 6, "D1") }]]
+}
+
+test "a column that's used can't be repeated" {
+  repeated = each("item", "Kind", " quantity", "AMOUNT", "reference")
+  expect read("{repeated},{header}") fails csv.ParseError { line: 1, kind: :duplicate_column }
+}
