@@ -26,8 +26,9 @@ pub fn read(text: Str) -> Map<Text, List<Entry>> {
 
 fn for_each_row<E>(text: Str, handle: fn(Int, Row) fails E) {
   options = csv.RecordOptions { allow_missing: ["reference"], trim_cells: true }
-  var reader = csv.named_reader(text, ',')
-  reader.rename_columns(name => unicode.trim(name).lower_ascii())
+  numbered = with_other_columns_numbered(text)
+  var reader = csv.named_reader(numbered, ',')
+  reader.rename_columns(heading => column_name(heading))
   for column in ["item", "kind", "quantity", "amount"] {
     if not reader.names.has(column) {
       fail BadLine { line: reader.line, message: "the header has no {column} column" }
@@ -38,6 +39,25 @@ fn for_each_row<E>(text: Str, handle: fn(Int, Row) fails E) {
     // A spreadsheet saves a blank row as commas.
     if reader.row.all(cell => cell.is_blank()) { continue }
     handle(reader.line, reader.decode<Row>(options))
+  }
+}
+
+fn column_name(heading: Str) -> Text { unicode.trim(heading).lower_ascii() }
+
+// The reader refuses any repeated heading, so this makes those of the ignored columns distinct.
+// They keep their text, since it may have line breaks that the later lines' numbers count.
+fn with_other_columns_numbered(text: Str) -> Text {
+  var header = csv.reader(text, ','), changes = List<csv.Change>()
+  _ = header.next()
+  used = csv.column_names<Row>()
+  for at, heading in header.row {
+    if not used.has(column_name(heading)) {
+      changes.push(:set(header.row_number, at, "{at} {heading}"))
+    }
+  }
+
+  csv.with_changes(text, csv.Writer.for_programs(','), changes) catch csv.MissingRow(_) {
+    panic("the header was just read")
   }
 }
 
