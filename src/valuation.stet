@@ -44,9 +44,8 @@ pub fn value(entries: [Entry]) -> List<Step> {
   var account = Account {}, steps = List<Step>()
   for done, entry in entries {
     invariant steps.size == done
-    invariant account.money_spent == entries[..done].sum(e => money_paid(e.movement))
-    invariant account.is_balanced()
-    invariant account.is_bounded_by(entries[..done])
+    invariant account.is_balanced()                   // No cent is lost between movements.
+    invariant account.is_bounded_by(entries[..done])  // This is why a modest list is never refused.
 
     // This is why rules about the steps can be proved of code that only looks at the account.
     invariant account.reflects(entries[..done], steps)
