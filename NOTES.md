@@ -7,14 +7,26 @@ SPEC.md is a short brief. These answers were chosen here, and the owner may want
   the brief: one moving average for everything, whatever the sign of the count.
 - **What does a sale cost before its goods arrive?** The item's last average cost, or the latest
   delivery's unit cost if all of that delivery went to settle earlier sales. It's zero if the item has
-  never been delivered.
+  never been delivered. The average comes from whole cents, so it's rough if few cheap units were left:
+  once 9,999 of 10,000 units for 140.00 are sold, a sale of 50,001 is put at 500.01, and not 700.01.
 - **Who bears a supplier's credit that differs from the average cost?** The cost of goods gone. The
-  goods leave at the average, so a return doesn't change what the rest are worth.
+  goods leave at the average, so a return doesn't change what the rest are worth. That can show a profit:
+  buy 10 for 10.00 and 10 for 90.00, send the second lot back for 90.00, and the goods gone are -40.00.
 - **Can more be returned than is in stock?** Yes, since its delivery may not be entered yet. The excess
   waits in the same queue as the provisional sales, and counts as one of them.
 - **How much of a late freight bill belongs to the stock?** The share of its delivery's units that are
-  still on the shelf, taking goods to leave oldest first. The rest is a cost of goods gone.
+  still on the shelf, taking goods to leave oldest first. The rest is a cost of goods gone. Returns
+  leave oldest first too, so the freight on a delivery that was sent back can land on the stock.
 - **Can a freight bill come before its delivery?** No. The brief only has late ones, so it's refused.
+- **May rounding pile up on the shelf?** It does, in both routines, by up to half a cent for each sale.
+  If 10,000 units cost 40.00, then 1,999 sales of one cost nothing, and not 8.00, and the stock keeps
+  that value. The same goes for a provisional sale that's settled in many parts. Carrying fractions of
+  a cent would mend it, but items that were never oversold would then diverge from the old routine.
+- **Should the totals leave out an item whose old figures are too large?** They don't, so one such item
+  hides the old totals and the total profit overstated. The other items' own lines are still printed.
+- **Are names that only look alike the same item?** No. An accent that's encoded another way, or an
+  invisible character that isn't a space, makes a second item, with no warning.
+- **Is an amount of 1.500 a mistake?** No. Extra zeros are allowed, so it's 1.50, and never 1,500.
 
 ## Rules that must always hold
 1. Money spent equals stock value plus the cost of goods gone, to the cent, after every movement.
@@ -36,6 +48,7 @@ SPEC.md is a short brief. These answers were chosen here, and the owner may want
   bill that names it is refused.
 - No amount may be negative, and a sale with an amount is refused, so that nobody takes it for a cost.
 - One mistake refuses the whole list, and nothing is printed but the message.
-- Quantities and cents have to fit in 64 bits, and a movement that takes the new valuation past that is
-  refused. The old routine's errors can compound past it on ordinary input. From that movement on, its
-  figures print as "too large", and so does any total that needs them.
+- Quantities and cents have to fit in 64 bits, and so does the total of an item's delivered units. A
+  movement that takes the new valuation past that is refused. The old routine's errors can compound past
+  it on ordinary input. From that movement on, its figures print as "too large", and so does any total
+  that needs them.

@@ -52,7 +52,8 @@ It's CSV with a header, from a file or standard input, in the order that the mov
 
 Every row also has an `item`, and other columns are ignored. Quantities are whole, and amounts have at
 most two decimal places. The exit code is 1 for a mistake in the list, 2 for a wrong option or a file
-that can't be read, and 3 if output was lost. A divergence isn't an error.
+that can't be read, and 3 if output was lost, or 141 if its pipe was closed. A divergence isn't an
+error.
 
 ## How goods are costed
 - **A sale** costs the average. What the shelf can't cover waits as a provisional sale, at the last
@@ -72,7 +73,8 @@ in src/valuation.stet and in src/comparison.stet, and src/rules.stet spells out 
 - An item with no stock and no unsettled sales has no value, and goods on the shelf are never worth
   less than nothing.
 - A sale or a return costs the average, or the last known one if the shelf is empty, to the nearest
-  cent. The goods gone bear the difference between that and a return's credit.
+  cent. The goods gone bear the difference between that and a return's credit. The average is of what's
+  left, so rounding can add up over many small sales (see NOTES.md).
 - A delivery settles as many waiting units as it can, and nothing is shelved while one waits. Its
   corrections name the oldest provisional sales first, each with its own line, units and provisional
   cost, and only the last may be settled in part. The goods gone change by just those corrections.
@@ -85,17 +87,18 @@ in src/valuation.stet and in src/comparison.stet, and src/rules.stet spells out 
 - Costing always finishes, and never overflows or panics. It only refuses a freight bill that doesn't
   name exactly one earlier delivery, or figures that are too large, and it names the line. An item is
   never too large while its quantities add up to at most 100 million, and its amounts do too.
-- Nothing that the old routine answers changes the new figures, the corrections or a refusal. If Python
-  crashes, or its answer has the wrong type or is too long, the command stops with no tables.
+- Nothing that the old routine answers changes the new figures, the corrections or a refusal.
 - The first divergence is the first movement after which the quantity, the stock value or the goods
-  gone differ, or the old figures are too large to count.
+  gone differ, or Python's answer has stopped. That it only stops at figures that are too large to count
+  is just tested.
 
 ## What's only tested
-- That larger figures than those are accepted until they don't fit in 64 bits.
+- That larger figures than those are accepted until they don't fit in 64 bits (see NOTES.md).
 - Reading the CSV, sorting its rows into items, the messages and the exit codes.
 - The profit overstated, unit costs, totals and the printed tables. Every printed figure is compared
   with a plain version's on generated lists, with the real Python and with made-up answers.
-- The Python, of which nothing is proved. It's compared with a model on generated movements, and its
-  answer's types and length are checked on every call.
+- The Python, of which nothing is proved. It's compared with a model on generated movements. Its answer
+  is checked on every call: if Python crashes, or the answer has the wrong type or is too long, the
+  command stops with exit code 101 and no tables.
 
 A million movements of 5,000 items take about 12 seconds and 320 MB.
