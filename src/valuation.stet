@@ -47,6 +47,9 @@ pub fn value(entries: [Entry]) -> List<Step> {
     invariant account.is_balanced()                   // No cent is lost between movements.
     invariant account.is_bounded_by(entries[..done])  // This is why a modest list is never refused.
 
+    // The money spent comes from the list alone, and not from the valuation.
+    invariant account.money_spent == entries[..done].sum(e => money_paid(e.movement))
+
     // This is why rules about the steps can be proved of code that only looks at the account.
     invariant account.reflects(entries[..done], steps)
 
