@@ -1,3 +1,7 @@
+import random
+import ./look_alikes { cell, distinct_names, respelled }
+import ./valuation
+
 const header = "item,kind,quantity,amount,reference\n"
 
 test "each item gets its own entries, with their lines" {
@@ -62,11 +66,8 @@ test "a no-break space after a name doesn't make another item" {
   expect items.keys() == ["rice"]
 }
 
-// This draws from all that Unicode calls white space.
 fn spaces(choices: [u8]) -> Text {
-  kinds = "\t\n\u{b}\u{c}\r \u{85}\u{a0}\u{1680}\u{2000}\u{2001}\u{2002}\u{2003}\u{2004}\u{2005}"
-    + "\u{2006}\u{2007}\u{2008}\u{2009}\u{200a}\u{2028}\u{2029}\u{202f}\u{205f}\u{3000}"
-  chars = kinds.char_list()
+  chars = look_alikes.white_space.char_list()
   choices.map(choice => "{chars[Int(choice) % chars.size]}").join("")
 }
 
@@ -129,4 +130,68 @@ test "other columns never matter, whatever their names and places" (others: List
 test "a column that's used can't be repeated" {
   repeated = each("item", "Kind", " quantity", "AMOUNT", "reference")
   expect read("{repeated},{header}") fails csv.ParseError { line: 1, kind: :duplicate_column }
+}
+
+test "two names or references are the same just when they're spellings of one" (seed: u64) {
+  var rng = random.new(seed)
+  for one in distinct_names {
+    for other in distinct_names {
+      (first, second) = (respelled(one, edit rng), respelled(other, edit rng))
+      (first_cell, second_cell) = (cell(first, edit rng), cell(second, edit rng))
+
+      items = read(header + "{first_cell},sale,1,,\n{second_cell},sale,2,,")
+      expect items.keys() == if one == other { [first] } else { [first, second] }
+
+      entries = read(header + "x,delivery,1,1,{first_cell}\nx,freight,,1,{second_cell}").values()[0]
+      expect (valuation.value(entries).size catch _ { 0 }) == if one == other { 2 } else { 0 }
+    }
+  }
+}
+
+// With so few names, a list has repeats, and freight bills that are sound, unknown and ambiguous.
+table Label | text: Str {
+  accented  | "Vi\u{1ec7}t caf\u{e9}"
+  spaced    | "brown rice"
+  blank     | ""
+}
+
+table Cells | text: Str {
+  delivery  | "delivery,3,10"
+  sale      | "sale,2,"
+  sent_back | "return,1,2"
+  freight   | "freight,,5"
+  empty     | ",,"
+}
+
+// Returns each item's books, or its refusal. Lines are left out, since a space may be a line break.
+fn outcome(list: Str) -> List<Text> {
+  items = read(list) catch e {
+    return match e {
+      BadLine(bad) => [bad.message]
+      csv.RecordError(bad) => ["{bad.column}: {bad.message}"]
+      csv.ParseError(bad) => ["{bad.kind}"]
+    }
+  }
+
+  items.map((_, entries) => {
+    "{valuation.value(entries).map(step => step.books)}" catch e { "{e.reason}" }
+  })
+}
+
+test "no spelling changes a figure, or whether the list is accepted" (
+  rows: List<(Label, Cells, Label)>,
+  seed: u64,
+) {
+  var rng = random.new(seed), plain = "{header}", varied = "{header}"
+  for (item, cells, reference) in rows {
+    (name, number) = (respelled(item.text, edit rng), respelled(reference.text, edit rng))
+    plain_row = "{item.text},{cells.text},{reference.text}\n"
+    varied_row = "{cell(name, edit rng)},{cells.text},{cell(number, edit rng)}\n"
+    expect outcome(varied + varied_row) == outcome(plain + plain_row)
+
+    // A row that can't be read would hide all the later ones.
+    _ = read(plain + plain_row) catch _ { continue }
+    plain += plain_row
+    varied += varied_row
+  }
 }
