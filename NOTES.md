@@ -24,8 +24,6 @@ SPEC.md is a short brief. These answers were chosen here, and the owner may want
   a cent would mend it, but items that were never oversold would then diverge from the old routine.
 - **Should the totals leave out an item whose old figures are too large?** They don't, so one such item
   hides the old totals and the total profit overstated. The other items' own lines are still printed.
-- **Are names that only look alike the same item?** No. An accent that's encoded another way, or an
-  invisible character that isn't a space, makes a second item, with no warning.
 - **Is an amount of 1.500 a mistake?** No. Extra zeros are allowed, so it's 1.50, and never 1,500.
 
 ## Rules that must always hold
@@ -36,14 +34,18 @@ SPEC.md is a short brief. These answers were chosen here, and the owner may want
    at its own unit cost.
 5. The movement reported as an item's first divergence is the first after which the valuations differ.
 6. Nothing that the old routine answers changes the new valuation.
+7. Writing a name or a reference in another of the ways that README.md lists never changes a figure, or
+   whether the list is accepted.
 
 ## Other rules
 - Each share of a cost is rounded to the nearest cent, with halves going up, and the last units take
   what's left. For the sales that one delivery settles, it's the running total that's rounded. Unit
   costs are only rounded for printing.
-- Items are listed in the order that they first appear. Names and references are matched exactly, apart
-  from spaces of any kind around them. Column names may be in any case, and the reference column may be
-  left out.
+- Items are listed in the order that they first appear. Column names may be in any case, with spaces
+  around them, and the reference column may be left out. A row of blank cells is skipped.
+- Accents are matched by Unicode's canonical equivalence, and the invisible characters are its default
+  ignorable ones. A zero-width space is invisible, so it doesn't separate two words.
+- A freight bill's reference is printed as its delivery wrote it, less the spaces around it.
 - Deliveries of different items may share a reference. Two of the same item may too, but a later freight
   bill that names it is refused.
 - No amount may be negative, and a sale with an amount is refused, so that nobody takes it for a cost.

@@ -55,6 +55,12 @@ most two decimal places. The exit code is 1 for a mistake in the list, 2 for a w
 that can't be read, and 3 if output was lost, or 141 if its pipe was closed. A divergence isn't an
 error.
 
+Two item names, or two references, are the same if they differ only in how an accent is encoded, in
+invisible characters, or in the kind or number of spaces between or around their words. One with nothing
+but spaces and invisible characters is blank. An item is printed as it was first written, less the spaces
+around it. Everything else tells names apart, however alike they look: rice and Rice, cafe and café, m2
+and m², or a Latin and a Cyrillic a.
+
 ## How goods are costed
 - **A sale** costs the average. What the shelf can't cover waits as a provisional sale, at the last
   known average.
@@ -94,7 +100,8 @@ in src/valuation.stet and in src/comparison.stet, and src/rules.stet spells out 
 
 ## What's only tested
 - That larger figures than those are accepted until they don't fit in 64 bits (see NOTES.md).
-- Reading the CSV, sorting its rows into items, the messages and the exit codes.
+- Reading the CSV, matching names and references, sorting the rows into items, the messages and the exit
+  codes. Names are tried in generated spellings.
 - The profit overstated, unit costs, totals and the printed tables. Every printed figure is compared
   with a plain version's on generated lists, with the real Python and with made-up answers.
 - The Python, of which nothing is proved. It's compared with a model on generated movements. Its answer

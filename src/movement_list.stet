@@ -2,13 +2,14 @@
 import csv
 import unicode
 import ./movement { Amount, Entry, Movement, Quantity }
+import ./names { Spellings }
 
 pub data BadLine { line: Int, message: Text }
 
 type Kind = delivery | sale | supplier_return | freight
 Kind is csv.Csv { supplier_return as "return" }
 
-type Name = Text where not unicode.trim(it).is_empty(), "can't be blank"
+type Name = Text where not names.is_blank(it), "can't be blank"
 
 data Row { item: Name, kind: Kind, quantity: Quantity?, amount: Amount?, reference: Text = "" }
 Row is csv.Csv
@@ -16,9 +17,12 @@ Row is csv.Csv
 // Returns each item's entries. Both the items and their entries are in the order of the list.
 pub fn read(text: Str) -> Map<Text, List<Entry>> {
   var items = Map<Text, List<Entry>>()
+  var item_names = Spellings(), references = Map<Text, Spellings>()  // Each item has its own.
   for_each_row(text, (line, row) => {
-    movement = row.movement() else fail BadLine { line, message: usage(row.kind) }
-    items.get_or_insert(unicode.trim(row.item), []).push(Entry { line, movement })
+    item = item_names.as_first_written(row.item)
+    movement = row.movement(edit references.get_or_insert(item, Spellings()))
+      else fail BadLine { line, message: usage(row.kind) }
+    items.get_or_insert(item, []).push(Entry { line, movement })
   })
 
   items
@@ -36,10 +40,19 @@ fn for_each_row<E>(text: Str, handle: fn(Int, Row) fails E) {
   }
 
   while reader.next() {
-    // A spreadsheet saves a blank row as commas.
-    if reader.row.all(cell => cell.is_blank()) { continue }
+    if is_blank_row(reader) { continue }
     handle(reader.line, reader.decode<Row>(options))
   }
+}
+
+// A spreadsheet saves a blank row as commas.
+fn is_blank_row(reader: csv.Reader) -> Bool {
+  for at, cell in reader.row {
+    is_name = reader.names[at] is "item" | "reference"
+    if not (if is_name { names.is_blank(cell) } else { cell.is_blank() }) { return false }
+  }
+
+  true
 }
 
 fn column_name(heading: Str) -> Text { unicode.trim(heading).lower_ascii() }
@@ -62,13 +75,14 @@ fn with_other_columns_numbered(text: Str) -> Text {
 }
 
 // Returns none if the row lacks a number that its kind needs, or has one that would be ignored.
-fn Row.movement(self) -> Movement? {
-  reference = unicode.trim(@reference)
+fn Row.movement(self, edit references: Spellings) -> Movement? {
   match (@kind, @quantity, @amount) {
-    (:delivery, some(quantity), some(cost)) => :delivery(quantity, cost, reference)
+    (:delivery, some(quantity), some(cost)) =>
+      :delivery(quantity, cost, references.as_first_written(@reference))
     (:sale, some(quantity), none) => :sale(quantity)
     (:supplier_return, some(quantity), some(credit)) => :supplier_return(quantity, credit)
-    (:freight, none, some(bill)) if not reference.is_empty() => :freight(bill, reference)
+    (:freight, none, some(bill)) if not names.is_blank(@reference) =>
+      :freight(bill, references.as_first_written(@reference))
     else => none
   }
 }

@@ -195,3 +195,10 @@ test "no spelling changes a figure, or whether the list is accepted" (
     varied += varied_row
   }
 }
+
+test "a bill's reference is spelled as on its own item's delivery" {
+  items = read(
+    header + "oil,delivery,1,1,D 1\nrice,sale,1,,D\t1\nrice,delivery,1,1,D  1\nrice,freight,,1,D 1"
+  )
+  expect items.values()[1][2].movement == :freight(1, "D  1")
+}
