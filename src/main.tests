@@ -244,3 +244,12 @@ test "names that differ in case or in a superscript are different items" with sc
     expect run_command("", input: list) == CommandResult { stdout: "{expected}\n" }
   })
 }
+
+test "an amount of 1.500 is refused, since it may mean fifteen hundred" with scenarios {
+  with_tool(() => {
+    expect run_command("", input: header + "rice,delivery,10,20.00,\nrice,delivery,1000,1.500,\n")
+      == refused(
+        "amount: three digits after the point are ambiguous, so write 1500 or 1.50, on line 3"
+      )
+  })
+}
