@@ -202,3 +202,48 @@ test "a bill's reference is spelled as on its own item's delivery" {
   )
   expect items.values()[1][2].movement == :freight(1, "D  1")
 }
+
+type Places = Int where 0 <= it <= 6
+type Fraction = Int where 0 <= it <= 99
+
+// Each kind of row that has an amount, up to that cell.
+table Priced | cells: Str {
+  delivery   | "delivery,1"
+  sent_back  | "return,1"
+  freight    | "freight,"
+}
+
+fn amount_in(row: Priced, written: Str) -> Amount {
+  match read(header + "rice,{row.cells},{written},D1").values()[0][0].movement {
+    :delivery(_, amount, _) | :supplier_return(_, amount) | :freight(amount, _) => amount
+    :sale(_) => panic("it isn't a sale")
+  }
+}
+
+test "whole cents are read as written, with any number of places but three" (
+  row: Priced,
+  whole: u32,
+  fraction: Fraction,
+  places: Places,
+) {
+  digits = "{fraction.zero_pad(2)}0000".first_bytes(places)
+  cents = Int(whole) * 100 + fraction - fraction % 10.pow(max(2 - places, 0))
+  number = "{whole}.{digits}"
+  for written in [number, "+{number}", "00{number}", " {number}\t", "\"{number}\""] {
+    if places == 3 {
+      expect amount_in(row, written) fails csv.RecordError { line: 2, column: "amount", .. }
+    } else {
+      expect amount_in(row, written).units == cents
+    }
+  }
+}
+
+test "an amount is never taken for a thousandth of itself" (row: Priced, high: u16, low: u16) {
+  written = "{each("{high}", "-{high}", "")}.{Int(low % 1000).zero_pad(3)}"
+  _ = amount_in(row, written) catch e {
+    expect "{e}".contains("write 1500 or 1.50")
+    return
+  }
+
+  panic("{written} was accepted")
+}
