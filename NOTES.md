@@ -24,7 +24,6 @@ SPEC.md is a short brief. These answers were chosen here, and the owner may want
   a cent would mend it, but items that were never oversold would then diverge from the old routine.
 - **Should the totals leave out an item whose old figures are too large?** They don't, so one such item
   hides the old totals and the total profit overstated. The other items' own lines are still printed.
-- **Is an amount of 1.500 a mistake?** No. Extra zeros are allowed, so it's 1.50, and never 1,500.
 
 ## Rules that must always hold
 1. Money spent equals stock value plus the cost of goods gone, to the cent, after every movement.

@@ -50,16 +50,18 @@ It's CSV with a header, from a file or standard input, in the order that the mov
 | `return` | units sent back to the supplier | the supplier's credit in all | ignored |
 | `freight` | empty | the bill | the number of an earlier delivery of this item |
 
-Every row also has an `item`, and other columns are ignored. Quantities are whole, and amounts have at
-most two decimal places. The exit code is 1 for a mistake in the list, 2 for a wrong option or a file
-that can't be read, and 3 if output was lost, or 141 if its pipe was closed. A divergence isn't an
-error.
+Every row also has an `item`, and other columns are ignored. Quantities are whole, and amounts are in
+whole cents. An amount with exactly three digits after the point is refused, since 1.500 could mean 1500
+or 1.50. Longer padding, such as 12.5000, is accepted.
 
 Two item names, or two references, are the same if they differ only in how an accent is encoded, in
 invisible characters, or in the kind or number of spaces between or around their words. One with nothing
 but spaces and invisible characters is blank. An item is printed as it was first written, less the spaces
 around it. Everything else tells names apart, however alike they look: rice and Rice, cafe and café, m2
 and m², or a Latin and a Cyrillic a.
+
+The exit code is 1 for a mistake in the list, 2 for a wrong option or a file that can't be read, and 3 if
+output was lost, or 141 if its pipe was closed. A divergence isn't an error.
 
 ## How goods are costed
 - **A sale** costs the average. What the shelf can't cover waits as a provisional sale, at the last

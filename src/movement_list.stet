@@ -41,9 +41,26 @@ fn for_each_row<E>(text: Str, handle: fn(Int, Row) fails E) {
 
   while reader.next() {
     if is_blank_row(reader) { continue }
+    if reader.get("amount") is some(amount) and has_three_places(amount) {
+      fail csv.RecordError {
+        column: "amount",
+        line: reader.line,
+        message: "three digits after the point are ambiguous, so write 1500 or 1.50",
+      }
+    }
+
     handle(reader.line, reader.decode<Row>(options))
   }
 }
+
+// Some suppliers mark thousands with a point, so their 1.500 is fifteen hundred.
+fn has_three_places(amount: Str) -> Bool {
+  (signed, some(places)) = amount.trim().cut('.') else return false
+  whole = signed.strip_prefix("-") else signed.trim_prefix("+")
+  places.size == 3 and is_digits(places) and is_digits(whole)
+}
+
+fn is_digits(text: Str) -> Bool { text.bytes.all(byte => byte.is_digit()) }
 
 // A spreadsheet saves a blank row as commas.
 fn is_blank_row(reader: csv.Reader) -> Bool {
