@@ -253,3 +253,37 @@ test "an amount of 1.500 is refused, since it may mean fifteen hundred" with sce
       )
   })
 }
+
+test "a stray quote doesn't hide a bad cell above it" with scenarios {
+  with_tool(() => {
+    expect run_command("", input: header + "rice,delivery,x,20.00,\nri\"ce,sale,1,,\n")
+      == refused("quantity: must be a whole number, on line 2")
+  })
+}
+
+test "one item's mistake doesn't hide another's above it" with scenarios {
+  list = header + "rice,delivery,10,20.00,A\noil,freight,,1.00,B\nrice,freight,,1.00,C\n"
+  with_tool(() => {
+    for ending in ["", "rice,sale,x,,\n"] {
+      expect run_command("", input: list + ending)
+        == refused("no earlier delivery of this item has that reference, on line 3")
+    }
+  })
+}
+
+test "a byte that isn't UTF-8 doesn't hide a bad cell above it" with scenarios {
+  with_tool(() => {
+    expect run_command("", input: concat([header, "rice,sale,x,,\ncaf", [0xe9], ",sale,1,,"]))
+      == refused("quantity: must be a whole number, on line 2")
+  })
+}
+
+test "a quote that's left open is reported there, and not at the next quote" with scenarios {
+  with_tool(() => {
+    expect run_command("", input: header + "\"rice,sale,1,,\noil,sale,1,,\n\"salt\",sale,1,,\n")
+      == refused(
+        "there's text after a cell's closing quote, on line 2"
+          + " (a quote inside a quoted cell has to be doubled)"
+      )
+  })
+}
