@@ -287,3 +287,98 @@ test "a quote that's left open is reported there, and not at the next quote" wit
       )
   })
 }
+
+// What a row may be, and its message if that's a mistake. Each kind of mistake is here. Whether a
+// freight bill or a huge delivery is one depends on the item's rows above it.
+table Written  | cells: Str                        | mistake: Str {
+  sale         | "sale,1,,"                        | ""
+  two_lines    | "sale,1,,\"a\nb\""                | ""
+  after_gap    | "sale,1,,\r\n"                    | ""
+  delivery     | "delivery,1,0,D"                  | ""
+  freight      | "freight,,0,D"                    | ""
+  huge         | "delivery,5000000000000000000,0," | ""
+  bad_kind     | "theft,1,,"                       | "kind: must be"
+  bad_quantity | "sale,x,,"                        | "quantity: must be a whole number"
+  three_places | "return,1,1.500,"                 | "amount: three digits after the point"
+  misused      | "sale,1,1,"                       | "a sale needs a quantity, and no amount"
+  short        | "sale"                            | "a row has a different number of cells"
+  stray_quote  | "sale,1,,a\"b"                    | "an unquoted cell contains a quote"
+  after_quote  | "sale,1,,\"a\nb\"c"               | "there's text after a cell's closing"
+  bare_cr      | "sale,1,,a\rb"                    | "a CR isn't followed by an LF"
+  latin        | "sale,1,,?"                       | "the list isn't UTF-8 text"
+  latin_below  | "sale,1,,\"a\n?\""                | "the list isn't UTF-8 text"
+}
+
+type Item = rice | oil | salt
+
+// Returns how the message for a row begins, or "" if the row is sound.
+fn mistake_in(row: (Item, Written), above: [(Item, Written)]) -> Str {
+  (item, written) = row
+  deliveries = above.count(earlier => earlier == (item, :delivery))
+  match written {
+    :freight if deliveries == 0 => "no earlier delivery of this item"
+    :freight if deliveries > 1 => "more than one delivery of this item"
+    :huge if above.has(row) => "the figures are too large"
+    else => written.mistake
+  }
+}
+
+// Each ? becomes a byte that isn't UTF-8.
+fn list_of(rows: [(Item, Written)]) -> List<u8> {
+  text = header + rows.map(((item, written)) => "{item.name},{written.cells}\n").join("")
+  text.bytes.replace("?", [0xe9])
+}
+
+fn line_named(message: Str) -> Int? {
+  (_, rest) = message.cut_text(", on line ")
+  (try (try rest).words().first()).to_int()
+}
+
+test "the earliest mistake is reported, until all are mended" (drawn: [(Item, Written); 10])
+    with scenarios {
+  var rows: List<(Item, Written)> = copy drawn[..], at = 0
+  with_tool(() => {
+    while at < rows.size {
+      mistake = mistake_in(rows[at], rows[..at])
+      if mistake.is_empty() {
+        at += 1
+        continue
+      }
+
+      ran = run_command("", input: list_of(rows))
+      expect ran.exit_code == 1
+        and ran.stdout == ""
+        and ran.stderr.starts_with("avgcost: {mistake}")
+      expect line_named(ran.stderr) == list_of(rows[..at]).count(byte => byte == '\n') + 1
+      _ = rows.remove(at)
+    }
+
+    expect run_command("", input: list_of(rows)).exit_code == 0
+  })
+}
+
+table Damage | byte: u8 {
+  quote      | '"'
+  comma      | ','
+  line_break | '\n'
+  cr         | '\r'
+  letter     | 'x'
+  zero       | '0'
+  latin      | 0xe9
+}
+
+// Unlike the last test, this one knows nothing of what the mistakes are.
+test "however a list is damaged, the lines above its refusal are accepted on their own" (
+  damages: [(u16, Damage); 4],
+) with scenarios {
+  var list = copy sample.bytes
+  for (position, damage) in damages { list.insert(Int(position) * 31 % list.size, damage.byte) }
+  with_tool(() => {
+    ran = run_command("", input: list)
+    if ran.exit_code == 0 { return }
+    line = line_named(ran.stderr) else panic("no line is named by {ran.stderr}")
+    above = list.split('\n').list().first_items(line - 1).flat_map(row => concat([row, "\n"]))
+    if above.trim().is_empty() { return }  // The mistake is in the header.
+    expect run_command("", input: above).stderr == ""
+  })
+}
