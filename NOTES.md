@@ -3,6 +3,10 @@
 ## Open questions
 SPEC.md is a short brief. These answers were chosen here, and the owner may want others.
 
+- **Which line is named for a mistake in a row that takes several?** The row's first. A quote that's left
+  open joins the lines below it to its row, so a later line would pass the real mistake off as sound.
+- **Does a list that isn't UTF-8 get a line?** Yes, like any other mistake: "the list isn't UTF-8 text, on
+  line 7".
 - **Is the old routine like the real one?** None was given, so legacy/valuation.py was written from
   the brief: one moving average for everything, whatever the sign of the count.
 - **What does a sale cost before its goods arrive?** The item's last average cost, or the latest
@@ -35,6 +39,8 @@ SPEC.md is a short brief. These answers were chosen here, and the owner may want
 6. Nothing that the old routine answers changes the new valuation.
 7. Writing a name or a reference in another of the ways that README.md lists never changes a figure, or
    whether the list is accepted.
+8. When a list is refused at a line below its header, the rows above that line would be accepted on
+   their own.
 
 ## Other rules
 - Each share of a cost is rounded to the nearest cent, with halves going up, and the last units take

@@ -60,6 +60,7 @@ but spaces and invisible characters is blank. An item is printed as it was first
 around it. Everything else tells names apart, however alike they look: rice and Rice, cafe and café, m2
 and m², or a Latin and a Cyrillic a.
 
+A list with mistakes is refused at the earliest line that has one, so it can be mended from the top.
 The exit code is 1 for a mistake in the list, 2 for a wrong option or a file that can't be read, and 3 if
 output was lost, or 141 if its pipe was closed. A divergence isn't an error.
 
@@ -101,6 +102,8 @@ in src/valuation.stet and in src/comparison.stet, and src/rules.stet spells out 
   is just tested.
 
 ## What's only tested
+- That a refusal names the list's earliest mistake. It's tried on generated lists with mistakes of many
+  kinds. Only the choice of the earliest line among the items' own refusals is proved.
 - That larger figures than those are accepted until they don't fit in 64 bits (see NOTES.md).
 - Reading the CSV, matching names and references, sorting the rows into items, the messages and the exit
   codes. Names are tried in generated spellings.

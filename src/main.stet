@@ -6,6 +6,7 @@ import csv
 import io
 import system
 import ./comparison { Comparison }
+import ./movement { Entry }
 import ./movement_list
 import ./report
 import ./valuation
@@ -20,16 +21,23 @@ Options is cli.Cli { file as "FILE" }
 
 data Failure { exit_code: u8, message: Text }
 
-fn read_input(file: cli.File?) -> Text {
-  bytes = io.reader_or_stdin(file?.path()).read_all() catch e {
+fn read_input(file: cli.File?) -> List<u8> {
+  io.reader_or_stdin(file?.path()).read_all() catch e {
     fail Failure { exit_code: 2, message: "{e}" }
   }
-
-  bytes.into_text() else fail Failure { exit_code: 1, message: "the list isn't UTF-8 text" }
 }
 
-fn compare_items(list: Str) -> List<Comparison> {
-  movement_list.read(list).map((name, entries) => Comparison(name, entries))
+// Fails with the mistake on the earliest line.
+fn compare_items(list: [u8]) -> List<Comparison> {
+  var items = Map<Text, List<Entry>>()
+  {
+    movement_list.read_into(edit items, list)
+    items.map((name, entries) => Comparison(name, entries))
+  } catch e {
+    // Any item may be refused on a line above this mistake.
+    if valuation.earliest_refusal(items.values()) is some(refused) { fail refused }
+    fail e
+  }
 }
 
 fn run(options: Options) {

@@ -77,7 +77,9 @@ test "a file that can't be read as text is refused" with scenarios {
     expect run_command("x")
       == CommandResult { exit_code: 2, stderr: "avgcost: \"x\": no such file or folder\n" }
     scenarios.write_file("latin", concat([header, "caf", [0xe9], ",sale,1,,"]))
-    expect run_command("latin") == refused("the list isn't UTF-8 text")
+    expect run_command("latin") == refused("the list isn't UTF-8 text, on line 2")
+    scenarios.write_file("utf16", [0xff, 0xfe, 'i', 0, '\r', 0, '\n', 0])
+    expect run_command("utf16") == refused("the list isn't UTF-8 text, on line 1")
   })
 }
 
@@ -85,7 +87,7 @@ test "a damaged list is valued or refused, with no panic" (position: u16, new_by
   var input = copy sample.bytes
   index = Int(position) % input.size
   if new_byte is some(byte) { input[index] = byte } else { input.truncate(index) }
-  items = compare_items(input.utf8_lossy()) catch _ { return }
+  items = compare_items(input) catch _ { return }
   _ = report.summary(items)
   for item in items { _ = report.trace_of(item) }
 }

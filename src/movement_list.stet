@@ -14,23 +14,22 @@ type Name = Text where not names.is_blank(it), "can't be blank"
 data Row { item: Name, kind: Kind, quantity: Quantity?, amount: Amount?, reference: Text = "" }
 Row is csv.Csv
 
-// Returns each item's entries. Both the items and their entries are in the order of the list.
-pub fn read(text: Str) -> Map<Text, List<Entry>> {
-  var items = Map<Text, List<Entry>>()
+// Adds each item's entries, in the order of the list. It fails at the first row that can't be read,
+// and `items` then has just the rows above that.
+pub fn read_into(edit items: Map<Text, List<Entry>>, list: [u8]) {
   var item_names = Spellings(), references = Map<Text, Spellings>()  // Each item has its own.
-  for_each_row(text, (line, row) => {
+  for_each_row(list, (line, row) => {
     item = item_names.as_first_written(row.item)
     movement = row.movement(edit references.get_or_insert(item, Spellings()))
       else fail BadLine { line, message: usage(row.kind) }
     items.get_or_insert(item, []).push(Entry { line, movement })
   })
-
-  items
 }
 
-fn for_each_row<E>(text: Str, handle: fn(Int, Row) fails E) {
+fn for_each_row<E>(list: [u8], handle: fn(Int, Row) fails E) {
   options = csv.RecordOptions { allow_missing: ["reference"], trim_cells: true }
-  numbered = with_other_columns_numbered(text)
+  not_utf8_line = list.find_invalid_utf8().map(at => 1 + list[..at].count(byte => byte == '\n'))
+  numbered = with_other_columns_numbered(list.utf8_lossy(), not_utf8_line)
   var reader = csv.named_reader(numbered, ',')
   reader.rename_columns(heading => column_name(heading))
   for column in ["item", "kind", "quantity", "amount"] {
@@ -39,7 +38,7 @@ fn for_each_row<E>(text: Str, handle: fn(Int, Row) fails E) {
     }
   }
 
-  while reader.next() {
+  while next_row(edit reader, not_utf8_line) {
     if is_blank_row(reader) { continue }
     if reader.get("amount") is some(amount) and has_three_places(amount) {
       fail csv.RecordError {
@@ -52,6 +51,22 @@ fn for_each_row<E>(text: Str, handle: fn(Int, Row) fails E) {
     handle(reader.line, reader.decode<Row>(options))
   }
 }
+
+// A mistake is named by its row's first line. The reader only notices a quote that was left open at
+// the next quote, which may be far below.
+fn next_row(edit reader: csv.Reader, not_utf8_line: Int?) -> Bool {
+  has_row = reader.next() catch e {
+    if not_utf8_line == reader.line { fail not_utf8(reader.line) }
+    fail csv.ParseError { ..e, line: reader.line }
+  }
+
+  if not_utf8_line is some(line) and line <= last_line(reader) { fail not_utf8(reader.line) }
+  has_row
+}
+
+fn not_utf8(line: Int) -> BadLine { BadLine { line, message: "the list isn't UTF-8 text" } }
+
+fn last_line(reader: csv.Reader) -> Int { reader.line + reader.row.sum(cell => cell.count("\n")) }
 
 // Some suppliers mark thousands with a point, so their 1.500 is fifteen hundred.
 fn has_three_places(amount: Str) -> Bool {
@@ -76,9 +91,9 @@ fn column_name(heading: Str) -> Text { unicode.trim(heading).lower_ascii() }
 
 // The reader refuses any repeated heading, so this makes those of the ignored columns distinct.
 // They keep their text, since it may have line breaks that the later lines' numbers count.
-fn with_other_columns_numbered(text: Str) -> Text {
+fn with_other_columns_numbered(text: Str, not_utf8_line: Int?) -> Text {
   var header = csv.reader(text, ','), changes = List<csv.Change>()
-  _ = header.next()
+  _ = next_row(edit header, not_utf8_line)
   used = csv.column_names<Row>()
   for at, heading in header.row {
     if not used.has(column_name(heading)) {
@@ -86,9 +101,20 @@ fn with_other_columns_numbered(text: Str) -> Text {
     }
   }
 
-  csv.with_changes(text, csv.Writer.for_programs(','), changes) catch csv.MissingRow(_) {
+  // Only the header is parsed here, so that a fault in a row waits for its turn.
+  rows = after_lines(text, last_line(header))
+  top = text.first_bytes(text.size - rows.size)
+  changed = csv.with_changes(top, csv.Writer.for_programs(','), changes) catch _ {
     panic("the header was just read")
   }
+
+  changed + rows
+}
+
+fn after_lines(text: Str, count: Int) -> Str {
+  var rest = text
+  for _ in 0..count { rest = rest.cut('\n').1 else "" }
+  rest
 }
 
 // Returns none if the row lacks a number that its kind needs, or has one that would be ignored.

@@ -4,6 +4,12 @@ import ./valuation
 
 const header = "item,kind,quantity,amount,reference\n"
 
+fn read(list: Str) -> Map<Text, List<Entry>> {
+  var items = Map<Text, List<Entry>>()
+  read_into(edit items, list)
+  items
+}
+
 test "each item gets its own entries, with their lines" {
   items = read(
     header + """

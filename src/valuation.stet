@@ -64,6 +64,25 @@ pub fn value(entries: [Entry]) -> List<Step> {
   steps
 }
 
+// Values each item's entries, and returns the refusal that names the earliest line.
+pub fn earliest_refusal(items: [List<Entry>]) -> Refused? {
+  claim if result is some(earliest) {
+    any entries in items { value(entries) fails refused and refused == earliest }
+  }
+
+  // No item is refused above the line that's named.
+  claim every entries in items {
+    if value(entries) fails refused { result is some(earliest) and earliest.line <= refused.line }
+  }
+
+  items.filter_map(entries => refusal_of(entries)).min_by(refused => refused.line)
+}
+
+fn refusal_of(entries: [Entry]) -> Refused? {
+  _ = value(entries) catch refused { return refused }
+  none
+}
+
 // The three sums of money are kept separately. None is worked out from the other two.
 type Account { stock: Stock = Stock(), money_spent: Money = 0, goods_gone: Money = 0 }
 
