@@ -1,33 +1,12 @@
 # Notes
 
 ## Open questions
-SPEC.md is a short brief. These answers were chosen here, and the owner may want others.
+These answers were chosen here, and the owner may want others.
 
 - **Which line is named for a mistake in a row that takes several?** The row's first. A quote that's left
   open joins the lines below it to its row, so a later line would pass the real mistake off as sound.
 - **Does a list that isn't UTF-8 get a line?** Yes, like any other mistake: "the list isn't UTF-8 text, on
   line 7".
-- **Is the old routine like the real one?** None was given, so legacy/valuation.py was written from
-  the brief: one moving average for everything, whatever the sign of the count.
-- **What does a sale cost before its goods arrive?** The item's last average cost, or the latest
-  delivery's unit cost if all of that delivery went to settle earlier sales. It's zero if the item has
-  never been delivered. The average comes from whole cents, so it's rough if few cheap units were left:
-  once 9,999 of 10,000 units for 140.00 are sold, a sale of 50,001 is put at 500.01, and not 700.01.
-- **Who bears a supplier's credit that differs from the average cost?** The cost of goods gone. The
-  goods leave at the average, so a return doesn't change what the rest are worth. That can show a profit:
-  buy 10 for 10.00 and 10 for 90.00, send the second lot back for 90.00, and the goods gone are -40.00.
-- **Can more be returned than is in stock?** Yes, since its delivery may not be entered yet. The excess
-  waits in the same queue as the provisional sales, and counts as one of them.
-- **How much of a late freight bill belongs to the stock?** The share of its delivery's units that are
-  still on the shelf, taking goods to leave oldest first. The rest is a cost of goods gone. Returns
-  leave oldest first too, so the freight on a delivery that was sent back can land on the stock.
-- **Can a freight bill come before its delivery?** No. The brief only has late ones, so it's refused.
-- **May rounding pile up on the shelf?** It does, in both routines, by up to half a cent for each sale.
-  If 10,000 units cost 40.00, then 1,999 sales of one cost nothing, and not 8.00, and the stock keeps
-  that value. The same goes for a provisional sale that's settled in many parts. Carrying fractions of
-  a cent would mend it, but items that were never oversold would then diverge from the old routine.
-- **Should the totals leave out an item whose old figures are too large?** They don't, so one such item
-  hides the old totals and the total profit overstated. The other items' own lines are still printed.
 
 ## Rules that must always hold
 1. Money spent equals stock value plus the cost of goods gone, to the cent, after every movement.
@@ -42,10 +21,34 @@ SPEC.md is a short brief. These answers were chosen here, and the owner may want
 8. When a list is refused at a line below its header, the rows above that line would be accepted on
    their own.
 
+## Decided by the owner
+- **The old routine** is legacy/valuation.py. None was given, so it was written from the brief: one
+  moving average for everything, whatever the sign of the count.
+- **A provisional cost may be rough,** since its delivery corrects it. It's the item's last average cost,
+  or the latest delivery's unit cost if all of that delivery went to settle earlier sales. It's zero if
+  the item has never been delivered. The average comes from whole cents, so once 9,999 of 10,000 units
+  for 140.00 are sold, a sale of 50,001 is put at 500.01, and not 700.01.
+- **The goods gone bear a supplier's credit that differs from the average cost.** The goods leave at the
+  average, so a return doesn't change what the rest are worth. That can show a profit: buy 10 for 10.00
+  and 10 for 90.00, send the second lot back for 90.00, and the goods gone are -40.00.
+- **More can be returned than is in stock,** since its delivery may not be entered yet. The excess waits
+  in the same queue as the provisional sales, and counts as one of them.
+- **The stock bears a freight bill's share for its delivery's units that are still on the shelf,** taking
+  goods to leave oldest first. The rest is a cost of goods gone. Returns leave oldest first too, so the
+  freight on a delivery that was sent back can land on the stock.
+- **A freight bill that comes before its delivery is refused.**
+- **Rounding may pile up on the shelf,** so that ordinary sales agree with the old books. It does so in
+  both routines, by up to half a cent for each sale. If 10,000 units cost 40.00, then 1,999 sales of one
+  cost nothing, and not 8.00, and the stock keeps that value. The same goes for a provisional sale that's
+  settled in many parts.
+- **For the sales that one delivery settles, it's the running total that's rounded.**
+- **A total that needs a figure that's too large is "too large",** since leaving out the worst item would
+  mislead. So one such item hides the old totals and the total profit overstated. The other items' own
+  lines are still printed.
+
 ## Other rules
 - Each share of a cost is rounded to the nearest cent, with halves going up, and the last units take
-  what's left. For the sales that one delivery settles, it's the running total that's rounded. Unit
-  costs are only rounded for printing.
+  what's left. Unit costs are only rounded for printing.
 - Items are listed in the order that they first appear. Column names may be in any case, with spaces
   around them, and the reference column may be left out. A row of blank cells is skipped.
 - Accents are matched by Unicode's canonical equivalence, and the invisible characters are its default
@@ -57,5 +60,4 @@ SPEC.md is a short brief. These answers were chosen here, and the owner may want
 - One mistake refuses the whole list, and nothing is printed but the message.
 - Quantities and cents have to fit in 64 bits, and so does the total of an item's delivered units. A
   movement that takes the new valuation past that is refused. The old routine's errors can compound past
-  it on ordinary input. From that movement on, its figures print as "too large", and so does any total
-  that needs them.
+  it on ordinary input. From that movement on, its figures print as "too large".

@@ -71,7 +71,7 @@ output was lost, or 141 if its pipe was closed. A divergence isn't an error.
 - **A return** leaves like a sale. Any difference from the credit goes to the goods gone.
 - **A freight bill** is shared between its delivery's units on the shelf and those that have gone.
 
-NOTES.md has the details, and the questions that the brief left open.
+NOTES.md has the details, and the owner's decisions on what the brief left open.
 
 ## What's proved
 These hold for the new valuation of any one item's movements. The proofs start after the CSV has been
@@ -113,4 +113,4 @@ in src/valuation.stet and in src/comparison.stet, and src/rules.stet spells out 
   is checked on every call: if Python crashes, or the answer has the wrong type or is too long, the
   command stops with exit code 101 and no tables.
 
-A million movements of 5,000 items take about 12 seconds and 320 MB.
+A million movements of 5,000 items take about 13 seconds and 320 MB.
