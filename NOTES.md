@@ -1,13 +1,5 @@
 # Notes
 
-## Open questions
-These answers were chosen here, and the owner may want others.
-
-- **Which line is named for a mistake in a row that takes several?** The row's first. A quote that's left
-  open joins the lines below it to its row, so a later line would pass the real mistake off as sound.
-- **Does a list that isn't UTF-8 get a line?** Yes, like any other mistake: "the list isn't UTF-8 text, on
-  line 7".
-
 ## Rules that must always hold
 1. Money spent equals stock value plus the cost of goods gone, to the cent, after every movement.
 2. An item with no stock and no unsettled sales has no value.
@@ -45,6 +37,9 @@ These answers were chosen here, and the owner may want others.
 - **A total that needs a figure that's too large is "too large",** since leaving out the worst item would
   mislead. So one such item hides the old totals and the total profit overstated. The other items' own
   lines are still printed.
+- **A mistake in a row of several lines is named by the row's first.** A quote that's left open joins the
+  lines below it to its row, so a later line would pass the real mistake off as sound.
+- **A list that isn't UTF-8 gets a line,** like any other mistake: "the list isn't UTF-8 text, on line 7".
 
 ## Other rules
 - Each share of a cost is rounded to the nearest cent, with halves going up, and the last units take
