@@ -1,5 +1,13 @@
 # Notes
 
+## Open questions
+This answer was chosen here, and the owner may want another.
+
+- **If a month's figure doesn't fit in 64 bits, are the figures that come from it "too large" too?** No.
+  Its exact value is known, so Restated gone, Profit overstated and the Total line are printed whenever
+  they fit themselves, and the total Restated gone always reads as the new valuation's goods gone does.
+  The decision below on totals is taken to cover only the old routine's lost figures in this table.
+
 ## Rules that must always hold
 1. Money spent equals stock value plus the cost of goods gone, to the cent, after every movement.
 2. An item with no stock and no unsettled sales has no value.
@@ -12,6 +20,10 @@
    whether the list is accepted.
 8. When a list is refused at a line below its header, the rows above that line would be accepted on
    their own.
+9. Restating never makes or loses a cent: the months' Restated gone adds up to the new valuation's goods
+   gone, however months close.
+10. Once a month has closed, rows dated after its closing never change a figure on its line.
+11. Without `--months`, dates never change a figure, or whether the list is accepted.
 
 ## Decided by the owner
 - **The old routine** is legacy/valuation.py. None was given, so it was written from the brief: one
@@ -52,6 +64,10 @@
 - Deliveries of different items may share a reference. Two of the same item may too, but a later freight
   bill that names it is refused.
 - No amount may be negative, and a sale with an amount is refused, so that nobody takes it for a cost.
+- With `--months`, the date column can't be repeated. Any kind of space may surround a date, but an
+  invisible character in one is a mistake, as it is in a number.
+- A delivery's corrections to one month's sales and returns are added up for the journal, so those that
+  cancel out get no line. A correction that's posted to its own row's month is listed, and moves nothing.
 - One mistake refuses the whole list, and nothing is printed but the message.
 - Quantities and cents have to fit in 64 bits, and so does the total of an item's delivered units. A
   movement that takes the new valuation past that is refused. The old routine's errors can compound past
