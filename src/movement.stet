@@ -1,4 +1,5 @@
 // The things that can happen to an item's stock.
+import ./calendar { Date }
 
 pub type Money = Decimal(2)
 pub type Amount = Money where it >= 0, "can't be negative"
@@ -12,8 +13,8 @@ pub type Movement =
   | supplier_return(quantity: Quantity, credit: Amount)
   | freight(bill: Amount, reference: Text)
 
-// A movement, and the line of the list that it's on.
-pub data Entry { line: Int, movement: Movement }
+// A movement, and the line of the list that it's on. It has a date if the list's dates were read.
+pub data Entry { line: Int, movement: Movement, date: Date? = none }
 
 // What a valuation says about an item after some movement.
 pub data Books { quantity: Int = 0, stock_value: Money = 0, goods_gone: Money = 0 }

@@ -1,6 +1,7 @@
 // Reads a list of movements from CSV.
 import csv
 import unicode
+import ./calendar { Date }
 import ./movement { Amount, Entry, Movement, Quantity }
 import ./names { Spellings }
 
@@ -16,24 +17,31 @@ Row is csv.Csv
 
 // Adds each item's entries, in the order of the list. It fails at the first row that can't be read,
 // and `items` then has just the rows above that.
-pub fn read_into(edit items: Map<Text, List<Entry>>, list: [u8]) {
+pub fn read_into(edit items: Map<Text, List<Entry>>, list: [u8], is_dated: Bool = false) {
   var item_names = Spellings(), references = Map<Text, Spellings>()  // Each item has its own.
-  for_each_row(list, (line, row) => {
+  for_each_row(list, is_dated, (line, row, date) => {
     item = item_names.as_first_written(row.item)
     movement = row.movement(edit references.get_or_insert(item, Spellings()))
       else fail BadLine { line, message: usage(row.kind) }
-    items.get_or_insert(item, []).push(Entry { line, movement })
+    edit entries = items.get_or_insert(item, [])
+    if date is some(day) and entries.last()?.date is some(previous) and day < previous {
+      fail BadLine { line, message: "date: can't be before this item's last, which is {previous}" }
+    }
+
+    entries.push(Entry { line, movement, date })
   })
 }
 
-fn for_each_row<E>(list: [u8], handle: fn(Int, Row) fails E) {
+fn for_each_row<E>(list: [u8], is_dated: Bool, handle: fn(Int, Row, Date?) fails E) {
+  var used = csv.column_names<Row>()
+  if is_dated { used.push("date") }
   options = csv.RecordOptions { allow_missing: ["reference"], trim_cells: true }
   not_utf8_line = list.find_invalid_utf8().map(at => 1 + list[..at].count(byte => byte == '\n'))
-  numbered = with_other_columns_numbered(list.utf8_lossy(), not_utf8_line)
+  numbered = with_other_columns_numbered(list.utf8_lossy(), used, not_utf8_line)
   var reader = csv.named_reader(numbered, ',')
   reader.rename_columns(heading => column_name(heading))
-  for column in ["item", "kind", "quantity", "amount"] {
-    if not reader.names.has(column) {
+  for column in used {
+    if column != "reference" and not reader.names.has(column) {
       fail BadLine { line: reader.line, message: "the header has no {column} column" }
     }
   }
@@ -48,8 +56,19 @@ fn for_each_row<E>(list: [u8], handle: fn(Int, Row) fails E) {
       }
     }
 
-    handle(reader.line, reader.decode<Row>(options))
+    handle(reader.line, reader.decode<Row>(options), date_in(reader))
   }
+}
+
+// Returns none if dates are ignored, since their column has then been renamed.
+fn date_in(reader: csv.Reader) -> Date? {
+  written = try reader.get("date")
+  date = calendar.read_date(written) else fail BadLine {
+    line: reader.line,
+    message: "date: must be a real day from 1970 to 2099, written like 2026-01-31",
+  }
+
+  date
 }
 
 // A mistake is named by its row's first line. The reader only notices a quote that was left open at
@@ -91,10 +110,9 @@ fn column_name(heading: Str) -> Text { unicode.trim(heading).lower_ascii() }
 
 // The reader refuses any repeated heading, so this makes those of the ignored columns distinct.
 // They keep their text, since it may have line breaks that the later lines' numbers count.
-fn with_other_columns_numbered(text: Str, not_utf8_line: Int?) -> Text {
+fn with_other_columns_numbered(text: Str, used: [Text], not_utf8_line: Int?) -> Text {
   var header = csv.reader(text, ','), changes = List<csv.Change>()
   _ = next_row(edit header, not_utf8_line)
-  used = csv.column_names<Row>()
   for at, heading in header.row {
     if not used.has(column_name(heading)) {
       changes.push(:set(header.row_number, at, "{at} {heading}"))

@@ -4,9 +4,9 @@ import ./valuation
 
 const header = "item,kind,quantity,amount,reference\n"
 
-fn read(list: Str) -> Map<Text, List<Entry>> {
+fn read(list: Str, is_dated: Bool = false) -> Map<Text, List<Entry>> {
   var items = Map<Text, List<Entry>>()
-  read_into(edit items, list)
+  read_into(edit items, list, is_dated)
   items
 }
 
@@ -252,4 +252,75 @@ test "an amount is never taken for a thousandth of itself" (row: Priced, high: u
   }
 
   panic("{written} was accepted")
+}
+
+// Reads a sale for each item and date.
+fn dates_of(sales: [(Str, Str)]) -> List<Text> {
+  rows = sales.map(((item, date)) => "{date},{item},sale,1,,\n").join("")
+  entries = read("Date ,{header}{rows}", is_dated: true).values().flat_map(listed => listed)
+  entries.map(entry => "{entry.date else panic("dates were asked for")}")
+}
+
+type Year = Int where 1968 <= it <= 2101
+type Month = Int where 0 <= it <= 13
+
+test "a date is a real day from 1970 to 2099" (drawn: Year, month: Month) {
+  for year in [drawn, 1969, 1970, 2000, 2099, 2100] {
+    days = [0, 31, if year % 4 == 0 { 29 } else { 28 }, 31, 30, 31, 30, 31, 31, 30, 31, 30, 31, 0]
+    for day in [0, 1, 28, 29, 30, 31, 32] {
+      written = "{year}-{month.zero_pad(2)}-{day.zero_pad(2)}"
+      if 1970 <= year <= 2099 and 1 <= day <= days[month] {
+        expect dates_of([("rice", written)]) == [written]
+      } else {
+        expect dates_of([("rice", written)]) fails BadLine { line: 2, .. }
+      }
+    }
+  }
+}
+
+test "a date that's written another way is refused" {
+  written = each(
+    "",
+    "2026-1-31",
+    "2026-+1-31",
+    "2026-01- 1",
+    "26-01-31",
+    "20260131",
+    "2026/01/31",
+    "31-01-2026",
+    "2026-01-31T09:00",
+    "2026-01-31\u{200b}",
+  )
+  expect dates_of([("rice", written)]) fails BadLine { line: 2, .. }
+}
+
+test "no kind of space around a date matters" (before: List<u8>, after: List<u8>) {
+  expect dates_of([("rice", padded("2026-01-31", before, after))]) == ["2026-01-31"]
+}
+
+test "one item's dates may repeat but not go backwards, however it's spelled" {
+  expect dates_of([("rice", "2026-02-03"), ("oil", "2025-01-10"), ("rice", "2026-02-03")])
+    == ["2026-02-03", "2026-02-03", "2025-01-10"]
+  expect dates_of([
+    ("rice", "2026-02-01"),
+    ("rice", "2026-02-03"),
+    ("ri\u{ad}ce", each("2026-02-02", "2026-01-31", "2025-12-31")),
+  ]) fails BadLine {
+    line: 4,
+    message: "date: can't be before this item's last, which is 2026-02-03",
+  }
+}
+
+test "a dated list has one date column, and may have blank rows" {
+  expect read(header, is_dated: true) fails BadLine {
+    line: 1,
+    message: "the header has no date column",
+  }
+
+  expect read("date,DATE,{header}", is_dated: true) fails csv.ParseError {
+    line: 1,
+    kind: :duplicate_column,
+  }
+
+  expect read("date,{header},,,,,\n", is_dated: true).is_empty()
 }
