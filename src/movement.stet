@@ -16,5 +16,14 @@ pub type Movement =
 // A movement, and the line of the list that it's on. It has a date if the list's dates were read.
 pub data Entry { line: Int, movement: Movement, date: Date? = none }
 
+pub fn Entry.day(self) -> Date {
+  @date else panic("dates are read whenever months are asked for")
+}
+
+// Finds the entry on a line, among entries that are in the list's order and include it.
+pub fn on_line(entries: [Entry], line: Int) -> read Entry {
+  entries[entries.partition_point(entry => entry.line < line)]
+}
+
 // What a valuation says about an item after some movement.
 pub data Books { quantity: Int = 0, stock_value: Money = 0, goods_gone: Money = 0 }
