@@ -1,4 +1,4 @@
-// avgcost [--trace] [FILE]
+// avgcost [--trace] [--months [--close N]] [FILE]
 //
 // Reads a list of movements from the file, or from standard input, and prints both valuations.
 import cli
@@ -6,6 +6,7 @@ import csv
 import io
 import system
 import ./comparison { Comparison }
+import ./ledger { ClosingDay }
 import ./movement { Entry }
 import ./movement_list
 import ./report
@@ -13,11 +14,13 @@ import ./valuation
 
 // Values stock at average cost, by the old routine and the new, and shows where they diverge.
 data Options {
-  file: cli.File?,  // CSV with the columns item, kind, quantity, amount and reference
-  trace: Bool,      // follow each item that diverges through all of its movements
-}
+  file: cli.File?,     // CSV with the columns item, kind, quantity, amount and reference
+  trace: Bool,         // follow each item that diverges through all of its movements
+  months: Bool,        // show each month's cost; needs a date column, written like 2026-01-31
+  close: ClosingDay?,  // close each month after day N of the next (0 to 28; 0 is its own end)
+} where months or close is none, "--close needs --months"
 
-Options is cli.Cli { file as "FILE" }
+Options is cli.Cli { file as "FILE", close as "--close N" }
 
 data Failure { exit_code: u8, message: Text }
 
@@ -28,10 +31,10 @@ fn read_input(file: cli.File?) -> List<u8> {
 }
 
 // Fails with the mistake on the earliest line.
-fn compare_items(list: [u8]) -> List<Comparison> {
+fn compare_items(list: [u8], is_dated: Bool = false) -> List<Comparison> {
   var items = Map<Text, List<Entry>>()
   {
-    movement_list.read_into(edit items, list)
+    movement_list.read_into(edit items, list, is_dated)
     items.map((name, entries) => Comparison(name, entries))
   } catch e {
     // Any item may be refused on a line above this mistake.
@@ -42,7 +45,7 @@ fn compare_items(list: [u8]) -> List<Comparison> {
 
 fn run(options: Options) {
   list = read_input(options.file)
-  items = compare_items(list) catch e {
+  items = compare_items(list, is_dated: options.months) catch e {
     message = match e {
       csv.ParseError(bad) => "{bad}"
       csv.RecordError(bad) => "{bad}"
@@ -55,6 +58,7 @@ fn run(options: Options) {
 
   io.with_stdout(print => {
     print(report.summary(items))
+    if options.months { print("\n{report.by_month(items, options.close)}") }
     if not options.trace { return }
     for item in items {
       if report.trace_of(item) is some(text) { print("\n{text}") }

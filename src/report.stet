@@ -1,6 +1,9 @@
 // Lays out the comparisons as tables.
 import unicode
+import ./calendar { month_text }
 import ./comparison { Comparison }
+import ./ledger { Cents, ClosingDay, Figures }
+import ./months { MonthLine, Posting }
 import ./movement { Books, Money, Movement }
 import ./stock { Settlement }
 
@@ -66,6 +69,75 @@ fn divergences(items: [Comparison]) -> Text {
 
   rows.push(["Total", "", "", money(total(items.map(item => item.profit_overstated(item.last()))))])
   unicode.format_table(rows, [:left, :left, :right, :right])
+}
+
+// Returns the months' table, and then the journal if it isn't empty.
+pub fn by_month(items: [Comparison], close: ClosingDay?) -> Text {
+  restated = months.restate(items, close)
+  var tables = month_table(restated.months)
+  if not restated.journal.is_empty() { tables += "\n{journal_table(restated.journal)}" }
+  tables
+}
+
+fn month_table(lines: [MonthLine]) -> Text {
+  var rows: List<List<Text>> = [
+    [
+      "Month",
+      "Money spent",
+      "Stock value",
+      "Goods gone",
+      "Moved",
+      "Restated gone",
+      "Old gone",
+      "Profit overstated",
+    ],
+  ]
+
+  var all = Figures {}
+  for line in lines {
+    rows.push(month_cells(month_text(line.month), cents(line.stock_value), line.figures))
+    all = Figures {
+      change: all.change.plus(line.figures.change),
+      moved: all.moved + line.figures.moved,
+    }
+  }
+
+  rows.push(month_cells("Total", "", all))
+  unicode.format_table(rows, [:left, :right, :right, :right, :right, :right, :right, :right])
+}
+
+fn month_cells(title: Str, stock_value: Str, figures: Figures) -> List<Text> {
+  change = figures.change
+  restated_gone = change.goods_gone + figures.moved
+  [
+    title,
+    cents(change.money_spent),
+    stock_value,
+    cents(change.goods_gone),
+    cents(figures.moved),
+    cents(restated_gone),
+    cents(change.old_gone),
+    cents(change.old_gone.map(old_gone => restated_gone - old_gone)),
+  ]
+}
+
+fn journal_table(journal: [Posting]) -> Text {
+  var rows: List<List<Text>> = [
+    ["Line", "Date", "Item", "Kind", "Belongs to", "Posted to", "Amount"],
+  ]
+  for posting in journal {
+    rows.push([
+      "{posting.entry.line}",
+      "{posting.entry.day()}",
+      posting.item,
+      if posting.entry.movement is :freight(_, _) { "freight" } else { "delivery" },
+      month_text(posting.belongs_to),
+      month_text(posting.posted_to),
+      money(posting.amount),
+    ])
+  }
+
+  unicode.format_table(rows, [:right, :left, :left, :left, :left, :left, :right])
 }
 
 // Follows an item through all of its movements. Returns none if its valuations never differ.
@@ -136,11 +208,15 @@ fn unit_cost(books: Books) -> Text {
 
 fn money(amount: Money?) -> Text { (amount else return too_large).text().with_commas() }
 
+fn cents(amount: Cents?) -> Text {
+  money(Money.units(Int.of(amount else return too_large) else return too_large))
+}
+
 // Returns none if any of the amounts is too large, or their total is.
 fn total(amounts: [Money?]) -> Money? {
-  var cents: i128 = 0
-  for amount in amounts { cents += (try amount).units }
-  Money.units(try Int.of(cents))
+  var sum: Cents = 0
+  for amount in amounts { sum += (try amount).units }
+  Money.units(try Int.of(sum))
 }
 
 expect unit_cost(Books { quantity: 3, stock_value: 0.20 }) == "0.0667"

@@ -1,0 +1,67 @@
+// Restates all the items' costs by month.
+import ./calendar { Month, month_of }
+import ./comparison { Comparison }
+import ./corrections
+import ./ledger { Cents, Change, ClosingDay, Figures, Ledger }
+import ./movement { Books, Entry, Money }
+
+// The stock value is at the month's end.
+pub data MonthLine { month: Month, stock_value: Cents, figures: Figures }
+
+// A part of an entry's cost that belongs to an earlier month.
+pub data Posting { item: Text, entry: Entry, belongs_to: Month, posted_to: Month, amount: Money }
+
+pub data Restatement { months: List<MonthLine> = [], journal: List<Posting> = [] }
+
+// Every entry has to have a date. The journal is ordered by line, and then by month.
+pub fn restate(items: [Comparison], close: ClosingDay?) -> Restatement {
+  first = items.map(item => month_of(item.entries[0].day())).min() else return Restatement {}
+  last = items.map(item => month_of(item.entries[item.last()].day())).max() else never
+
+  var books = Ledger(first, last, close), journal = List<Posting>()
+  for item in items {
+    for at, entry in item.entries { books.enter(entry.day(), change_at(item, at)) }
+    for found in corrections.find(item.entries, item.steps) {
+      (entry, belongs_to, amount) = (item.entries[found.at], found.belongs_to, found.amount)
+      posted_to = books.post(entry.day(), belongs_to, amount)
+      journal.push(Posting { item: item.name, entry, belongs_to, posted_to, amount })
+    }
+  }
+
+  journal.sort_by_int(posting => posting.entry.line)
+  Restatement { months: lines_of(books), journal }
+}
+
+fn change_at(item: Comparison, at: Int) -> Change {
+  (books, spent) = (item.steps[at].books, item.steps[at].money_spent)
+  (before, spent_before) = if at == 0 {
+    (Books {}, Money.units(0))
+  } else {
+    (item.steps[at - 1].books, item.steps[at - 1].money_spent)
+  }
+
+  Change {
+    money_spent: rise(spent_before, spent),
+    stock_value: rise(before.stock_value, books.stock_value),
+    goods_gone: rise(before.goods_gone, books.goods_gone),
+    old_gone: item.old_books.get(at).map(old_books => {
+      rise(if at == 0 { 0 } else { item.old_books[at - 1].goods_gone }, old_books.goods_gone)
+    }),
+  }
+}
+
+fn rise(before: Money, after: Money) -> Cents { i128(after.units) - before.units }
+
+fn lines_of(books: Ledger) -> List<MonthLine> {
+  var so_far = Change {}, lines = List<MonthLine>()
+  for at, figures in books.months {
+    so_far = so_far.plus(figures.change)
+    var line = MonthLine { month: books.first + at, stock_value: so_far.stock_value, figures }
+
+    // Once an item's old figures are too large, they're unknown even in months without its rows.
+    if so_far.old_gone is none { line.figures.change.old_gone = none }
+    lines.push(line)
+  }
+
+  lines
+}
