@@ -1,10 +1,16 @@
 // Sets the old routine's valuation of an item beside the new one.
 import ./movement { Books, Entry, Money }
 import ./old_routine { OldRoutine }
-import ./valuation { Step }
+import ./stock { Provisional }
+import ./valuation { Step, Valuation }
 
-// Each list has an element for each entry, but `old_books` stops where its figures grew too large.
-pub data Comparison { name: Text, entries: List<Entry>, steps: List<Step>, old_books: List<Books> }
+pub data Comparison {
+  name: Text,
+  entries: List<Entry>,
+  steps: List<Step>,  // There's one for each entry.
+  unsettled: List<Provisional>,
+  old_books: List<Books>,  // So there is here, until the old figures grow too large.
+}
 
 pub fn Comparison.new(name: Str, entries: [Entry]) -> Comparison {
   // These hold whatever Python answers.
@@ -19,12 +25,13 @@ pub fn Comparison.new(name: Str, entries: [Entry]) -> Comparison {
   }
 
   // The entries alone decide the new valuation, and whether it's refused.
-  claim if succeeds { result.steps == valuation.value(entries) }
+  claim if succeeds { result.steps == valuation.value(entries).steps }
+  claim if succeeds { result.unsettled == valuation.value(entries).unsettled }
   claim if fails refused { valuation.value(entries) fails reason and reason == refused }
 
-  steps = valuation.value(entries)
+  Valuation { steps, unsettled } = valuation.value(entries)
   old_books = OldRoutine.value(entries.map(entry => entry.movement))
-  Comparison { name, entries, steps, old_books }
+  Comparison { name, entries, steps, unsettled, old_books }
 }
 
 // Returns the position of the last entry. An item is only listed if it has one.

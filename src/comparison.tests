@@ -51,5 +51,5 @@ test "any list has the same new valuation, whatever Python answers" (
   OldRoutine.value.answer_next(answer.first_items(movements.size))
   expect compare(movements)
     == Comparison { ..honest, old_books: answer.first_items(movements.size) }
-  expect honest.steps == valuation.value(honest.entries)
+  expect honest.steps == valuation.value(honest.entries).steps
 }

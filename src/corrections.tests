@@ -8,7 +8,7 @@ fn corrections_of(rows: [(Int, Movement)]) -> List<(Int, Int, Money)> {
     date: calendar.read_date("2026-{rows[at].0.zero_pad(2)}-15"),
   })
 
-  find(entries, valuation.value(entries))
+  find(entries, valuation.value(entries).steps)
     .map(found => (entries[found.at].line, found.belongs_to % 12 + 1, found.amount))
 }
 

@@ -132,7 +132,8 @@ fn check_printed(items: [List<Event>]) {
   expected = plain_report.lines(by_item.map((name, entries) => Comparison {
     name,
     entries,
-    steps: valuation.value(entries),
+    steps: valuation.value(entries).steps,
+    unsettled: valuation.value(entries).unsettled,
     old_books: OldRoutine.value(entries.map(entry => entry.movement)),
   }))
 
@@ -160,7 +161,8 @@ test "the new figures are printed as they are, whatever Python answers" (
   for name, entries in by_item {
     old_books = answers[expected.size].first_items(entries.size)
     OldRoutine.value.answer_next(old_books)
-    expected.push(Comparison { name, entries, steps: valuation.value(entries), old_books })
+    valuation.Valuation { steps, unsettled } = valuation.value(entries)
+    expected.push(Comparison { name, entries, steps, unsettled, old_books })
   }
 
   compared = compare_items(list)
@@ -546,5 +548,55 @@ test "an empty list's months have only their Total line" with scenarios {
   with_tool(() => {
     expect run_command("--months", input: dated_header).stdout
       == "{run_command("", input: dated_header).stdout}\n{expected}\n"
+  })
+}
+
+test "unsettled sales and returns are listed before the traces" with scenarios {
+  list = dated_header + """
+    2024-02-01,salt,delivery,10,10.00,
+    2024-02-29,salt,sale,20,,
+    2024-03-01,salt,sale,5,,
+    2024-03-01,salt,delivery,4,8.00,
+    2024-01-15,tea,delivery,2,6.00,
+    2024-01-16,tea,return,3,9.00,
+    """
+  expected = """
+    Item   Routine  Quantity  Unit cost  Stock value  Goods gone  Money spent
+    salt   old           -11     0.6364        -7.00       25.00
+           new           -11     1.0000       -11.00       29.00        18.00
+    tea    old            -1     3.0000        -3.00        0.00
+           new            -1     3.0000        -3.00        0.00        -3.00
+    Total  old                                -10.00       25.00
+           new                                -14.00       29.00        15.00
+
+    Item   First divergence                Profit overstated then  At the end
+    salt   line 5: delivery of 4 for 8.00                    4.00        4.00
+    tea    none
+    Total                                                                4.00
+
+    Month    Money spent  Stock value  Goods gone  Moved  Restated gone  Old gone  Profit overstated
+    2024-01        -3.00        -3.00        0.00   0.00           0.00      0.00               0.00
+    2024-02        10.00       -13.00       20.00   0.00          20.00     20.00               0.00
+    2024-03         8.00       -14.00        9.00   0.00           9.00      5.00               4.00
+    Total          15.00                    29.00   0.00          29.00     25.00               4.00
+
+    Line  Date        Item  Kind      Belongs to  Posted to  Amount
+       5  2024-03-01  salt  delivery  2024-02     2024-03      4.00
+
+    Line  Date        Item  Unsettled  Provisional cost
+       3  2024-02-29  salt          6              6.00
+       4  2024-03-01  salt          5              5.00
+       7  2024-01-16  tea           1              3.00
+
+    Line  salt                                  Quantity  Old unit cost  New unit cost  Old gone  New gone  Profit overstated
+       2  delivery of 10 for 10.00                    10         1.0000         1.0000      0.00      0.00               0.00
+       3  sale of 20                                 -10         1.0000         1.0000     20.00     20.00               0.00
+       4  sale of 5                                  -15         1.0000         1.0000     25.00     25.00               0.00
+     * 5  delivery of 4 for 8.00                     -11         0.6364         1.0000     25.00     29.00               4.00
+            corrects 4 of line 3: 4.00 to 8.00
+    """
+  with_tool(() => {
+    expect run_command("--months --close 0 --trace", input: list)
+      == CommandResult { stdout: "{expected}\n" }
   })
 }

@@ -149,7 +149,7 @@ test "two names or references are the same just when they're spellings of one" (
       expect items.keys() == if one == other { [first] } else { [first, second] }
 
       entries = read(header + "x,delivery,1,1,{first_cell}\nx,freight,,1,{second_cell}").values()[0]
-      expect (valuation.value(entries).size catch _ { 0 }) == if one == other { 2 } else { 0 }
+      expect (valuation.value(entries).steps.size catch _ { 0 }) == if one == other { 2 } else { 0 }
     }
   }
 }
@@ -180,7 +180,7 @@ fn outcome(list: Str) -> List<Text> {
   }
 
   items.map((_, entries) => {
-    "{valuation.value(entries).map(step => step.books)}" catch e { "{e.reason}" }
+    "{valuation.value(entries).steps.map(step => step.books)}" catch e { "{e.reason}" }
   })
 }
 

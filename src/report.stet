@@ -71,11 +71,12 @@ fn divergences(items: [Comparison]) -> Text {
   unicode.format_table(rows, [:left, :left, :right, :right])
 }
 
-// Returns the months' table, and then the journal if it isn't empty.
+// Returns the months' table, and then the journal and the unsettled sales unless they're empty.
 pub fn by_month(items: [Comparison], close: ClosingDay?) -> Text {
   restated = months.restate(items, close)
   var tables = month_table(restated.months)
   if not restated.journal.is_empty() { tables += "\n{journal_table(restated.journal)}" }
+  if unsettled_table(items) is some(text) { tables += "\n{text}" }
   tables
 }
 
@@ -138,6 +139,29 @@ fn journal_table(journal: [Posting]) -> Text {
   }
 
   unicode.format_table(rows, [:right, :left, :left, :left, :left, :left, :right])
+}
+
+fn unsettled_table(items: [Comparison]) -> Text? {
+  var waiting = items.flat_map(
+    item => item.unsettled.map(
+      sale => (sale, item.name, movement.on_line(item.entries, sale.line).day())
+    )
+  )
+  if waiting.is_empty() { return none }
+  waiting.sort_by_int(((sale, _, _)) => sale.line)
+
+  var rows: List<List<Text>> = [["Line", "Date", "Item", "Unsettled", "Provisional cost"]]
+  for (sale, name, date) in waiting {
+    rows.push([
+      "{sale.line}",
+      "{date}",
+      name,
+      sale.goods.quantity.with_commas(),
+      money(sale.goods.cost),
+    ])
+  }
+
+  unicode.format_table(rows, [:right, :left, :left, :right, :right])
 }
 
 // Follows an item through all of its movements. Returns none if its valuations never differ.

@@ -6,33 +6,39 @@ part proofs/valuation
 import ./lot { Lot }
 import ./movement { Books, Entry, Money, Movement }
 import ./rules
-import ./stock { Refusal, Settlement, Stock }
+import ./stock { Provisional, Refusal, Settlement, Stock }
 
 // The books after a movement, and the provisional sales that it corrected.
 pub data Step { books: Books, money_spent: Money, settlements: List<Settlement> }
 
+// A step for each entry, and the sales that still wait after the last, with the oldest first.
+pub data Valuation { steps: List<Step>, unsettled: List<Provisional> }
+
 pub data Refused { line: Int, reason: Refusal }
 
-// Returns a step for each of one item's entries.
-pub fn value(entries: [Entry]) -> List<Step> {
+// Values one item's entries.
+pub fn value(entries: [Entry]) -> Valuation {
   claim never panics
   claim terminates
-  claim if succeeds { result.size == entries.size }
+  claim if succeeds { result.steps.size == entries.size }
   claim if succeeds {
-    every at, step in result { is_balanced(step, entries[..at + 1]) }
+    every at, step in result.steps { is_balanced(step, entries[..at + 1]) }
   }
 
   // An item with no stock has no value, and goods on the shelf are never worth less than nothing.
   claim if succeeds {
-    every step in result { has_sensible_value(step.books) }
+    every step in result.steps { has_sensible_value(step.books) }
   }
 
   // Every movement is costed as rules.stet says.
   claim if succeeds {
-    every at, step in result {
-      rules.follows(entries[..at], result[..at], entries[at].movement, step)
+    every at, step in result.steps {
+      rules.follows(entries[..at], result.steps[..at], entries[at].movement, step)
     }
   }
+
+  // What's unsettled is what the steps oversold, less what they corrected.
+  claim if succeeds { result.unsettled == rules.waiting(entries, result.steps) }
 
   // A list is only refused for a fault on the line that's named, so a sound one is accepted.
   claim if fails refused {
@@ -61,7 +67,7 @@ pub fn value(entries: [Entry]) -> List<Step> {
     steps.push(step)
   }
 
-  steps
+  Valuation { steps, unsettled: account.stock.unsettled.map(sale => sale) }
 }
 
 // Values each item's entries, and returns the refusal that names the earliest line.

@@ -1,8 +1,10 @@
 import ./old_routine { OldRoutine }
 
-fn steps_of(movements: [Movement]) -> List<Step> {
+fn valuation_of(movements: [Movement]) -> Valuation {
   value(List.filled_by(movements.size, at => Entry { line: at + 1, movement: movements[at] }))
 }
+
+fn steps_of(movements: [Movement]) -> List<Step> { valuation_of(movements).steps }
 
 fn final_books(movements: [Movement]) -> Books? { steps_of(movements).last()?.books }
 
@@ -165,6 +167,8 @@ test "matches a simple model" (events: List<Event>) {
   }
 
   expect expected == steps_of(movements).map(step => (step.books, step.settlements))
+  expect model.waiting == valuation_of(movements).unsettled
+    .map(sale => (sale.line, Int(sale.goods.quantity), sale.goods.cost.units))
 }
 
 type Trade = buy(Few, price: Cents) | sell(Few)
