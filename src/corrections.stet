@@ -56,15 +56,36 @@ data Departure { month: Month, quantity: Count }
 
 // Shares a cost in proportion to the units. It's the running total that's rounded.
 fn spread(cost: Amount, departures: [Departure]) -> List<Part> {
+  claim result.size == departures.size
+  claim every at, part in result {
+    part.month == departures[at].month and has_its_share(result[..at + 1], cost, departures)
+  }
+
+  // No cent is lost, and no month is credited for a bill.
+  claim if units_in(departures) > 0 { result.sum(part => part.amount) == cost }
+  claim every part in result { part.amount >= 0 }
+
   gone = Lot { quantity: departures.sum(departure => departure.quantity), cost }
   var units: Count = 0, parts = List<Part>()
-  for departure in departures {
+  for done, departure in departures {
+    invariant parts.size == done and units == units_in(departures[..done])
+    invariant has_its_share(parts, cost, departures)
+
     amount = gone.cost_of(units + departure.quantity) - gone.cost_of(units)
     parts.push(Part { month: departure.month, amount })
     units += departure.quantity
   }
 
   parts
+}
+
+spec fn units_in(departures: [Departure]) -> Int { departures.sum(departure => departure.quantity) }
+
+// Together, these earliest parts are their units' share of the cost, to the nearest cent.
+spec fn has_its_share(parts: [Part], cost: Money, departures: [Departure]) -> Bool {
+  parts.size <= departures.size
+    and parts.sum(part => part.amount)
+      == lot.share(cost, units_in(departures[..parts.size]), units_in(departures))
 }
 
 // Goods leave oldest first, so an item's nth unit to leave is its nth to be delivered, even if it's

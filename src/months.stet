@@ -4,6 +4,7 @@ import ./comparison { Comparison }
 import ./corrections
 import ./ledger { Cents, Change, ClosingDay, Figures, Ledger }
 import ./movement { Books, Entry, Money }
+import ./rules
 
 // The stock value is at the month's end.
 pub data MonthLine { month: Month, stock_value: Cents, figures: Figures }
@@ -15,12 +16,26 @@ pub data Restatement { months: List<MonthLine> = [], journal: List<Posting> = []
 
 // Every entry has to have a date. The journal is ordered by line, and then by month.
 pub fn restate(items: [Comparison], close: ClosingDay?) -> Restatement {
+  require items.all(item => item.steps.size == item.entries.size)
+
+  // Restating never makes or loses a cent, however months close.
+  claim result.months.sum(line => line.figures.moved) == 0
+  claim result.months.sum(line => line.figures.change.goods_gone) == goods_gone(items)
+
   first = items.map(item => month_of(item.entries[0].day())).min() else return Restatement {}
   last = items.map(item => month_of(item.entries[item.last()].day())).max() else never
 
   var books = Ledger(first, last, close), journal = List<Posting>()
-  for item in items {
-    for at, entry in item.entries { books.enter(entry.day(), change_at(item, at)) }
+  for done, item in items {
+    invariant books.goods_gone() == goods_gone(items[..done])
+
+    for at, entry in item.entries {
+      invariant books.goods_gone()
+        == goods_gone(items[..done]) + rules.latest_books(item.steps[..at]).goods_gone.units
+
+      books.enter(entry.day(), change_at(item, at))
+    }
+
     for found in corrections.find(item.entries, item.steps) {
       (entry, belongs_to, amount) = (item.entries[found.at], found.belongs_to, found.amount)
       posted_to = books.post(entry.day(), belongs_to, amount)
@@ -30,6 +45,10 @@ pub fn restate(items: [Comparison], close: ClosingDay?) -> Restatement {
 
   journal.sort_by_int(posting => posting.entry.line)
   Restatement { months: lines_of(books), journal }
+}
+
+spec fn goods_gone(items: [Comparison]) -> Int {
+  items.sum(item => rules.latest_books(item.steps).goods_gone.units)
 }
 
 fn change_at(item: Comparison, at: Int) -> Change {
@@ -53,8 +72,13 @@ fn change_at(item: Comparison, at: Int) -> Change {
 fn rise(before: Money, after: Money) -> Cents { i128(after.units) - before.units }
 
 fn lines_of(books: Ledger) -> List<MonthLine> {
+  claim result.sum(line => line.figures.moved) == 0
+  claim result.sum(line => line.figures.change.goods_gone) == books.goods_gone()
+
   var so_far = Change {}, lines = List<MonthLine>()
   for at, figures in books.months {
+    invariant lines.sum(line => line.figures.moved) == books.months[..at].sum(done => done.moved)
+
     so_far = so_far.plus(figures.change)
     var line = MonthLine { month: books.first + at, stock_value: so_far.stock_value, figures }
 
