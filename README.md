@@ -50,9 +50,9 @@ It's CSV with a header, from a file or standard input, in the order that the mov
 | `return` | units sent back to the supplier | the supplier's credit in all | ignored |
 | `freight` | empty | the bill | the number of an earlier delivery of this item |
 
-Every row also has an `item`, and other columns are ignored. Quantities are whole, and amounts are in
-whole cents. An amount with exactly three digits after the point is refused, since 1.500 could mean 1500
-or 1.50. Longer padding, such as 12.5000, is accepted.
+Every row also has an `item`, and other columns are ignored, as is `date` without `--months`. Quantities
+are whole, and amounts are in whole cents. An amount with exactly three digits after the point is
+refused, since 1.500 could mean 1500 or 1.50. Longer padding, such as 12.5000, is accepted.
 
 Two item names, or two references, are the same if they differ only in how an accent is encoded, in
 invisible characters, or in the kind or number of spaces between or around their words. One with nothing
@@ -72,6 +72,59 @@ output was lost, or 141 if its pipe was closed. A divergence isn't an error.
 - **A freight bill** is shared between its delivery's units on the shelf and those that have gone.
 
 NOTES.md has the details, and the owner's decisions on what the brief left open.
+
+## Each month's cost
+`--months` adds three tables, before any traces. It needs a `date` column: the day that each row was
+entered, written like 2026-01-31, from 1970 to 2099. Spaces around it don't count. One item's dates may
+repeat but never go backwards, and different items' may be in any order. Any other date is a mistake on
+its line. `tmp/avgcost --months --close 10 sample/dated.csv` ends with:
+
+    Month    Money spent  Stock value  Goods gone   Moved  Restated gone  Old gone  Profit overstated
+    2026-01        20.00      -120.00      140.00   60.00         200.00    140.00              60.00
+    2026-02       303.00         3.00      180.00  -60.00         120.00     80.00              40.00
+    2026-03        10.10        -6.20       19.30    0.00          19.30    339.30            -320.00
+    Total         333.10                   339.30    0.00         339.30    559.30            -220.00
+
+    Line  Date        Item  Kind      Belongs to  Posted to  Amount
+       5  2026-02-03  rice  delivery  2026-01     2026-01     60.00
+       6  2026-03-12  rice  freight   2026-01     2026-03      6.00
+       6  2026-03-12  rice  freight   2026-02     2026-03      4.00
+
+    Line  Date        Item  Unsettled  Provisional cost
+       7  2026-03-20  rice          2              6.20
+
+The first has every month from the earliest date to the latest, summed over all items.
+
+| Column | What it is |
+|-|-|
+| Money spent, Goods gone | the new valuation's change over that month's rows |
+| Stock value | the new valuation's, at that month's end |
+| Moved | costs posted here from other months' rows, less this month's costs posted elsewhere |
+| Restated gone | Goods gone plus Moved |
+| Old gone | the old routine's change in goods gone |
+| Profit overstated | Restated gone less Old gone |
+
+From the month in which any item's old figures become too large, the last two columns say "too large".
+So does any figure that doesn't fit in 64 bits.
+
+The second is the journal of corrections. Each delivery or freight bill has a line for each earlier month
+to which some of its cost belongs, unless that comes to 0.00. The third lists the sales and returns that
+are still unsettled, with the units that wait and their provisional cost. Both are in line order, and are
+left out when empty.
+
+**Where a cost belongs**
+- A delivery's correction of a sale or a return belongs to that row's month.
+- The part of a freight bill that the goods gone bear belongs to the months in which its delivery's units
+  left, in proportion to those units. The running total is rounded, earliest month first. Goods leave
+  oldest first, whether they're sold or returned, and units that settled a waiting sale left in that
+  sale's month.
+- Everything else belongs to its own row's month.
+
+**Where it's posted.** A cost is posted to the month where it belongs, unless that had closed by its row's
+date. It then goes to the earliest month that was still open. With `--close N`, from 0 to 28, each month
+closes at the end of day N of the next, or at its own end for 0. Without it, no month closes. Above,
+January is still open for the delivery on 3 February, but February has closed too by the bill on 12 March.
+Another N, or `--close` without `--months`, is a wrong option.
 
 ## What's proved
 These hold for the new valuation of any one item's movements. The proofs start after the CSV has been
@@ -100,6 +153,20 @@ in src/valuation.stet and in src/comparison.stet, and src/rules.stet spells out 
 - The first divergence is the first movement after which the quantity, the stock value or the goods
   gone differ, or Python's answer has stopped. That it only stops at figures that are too large to count
   is just tested.
+- The unsettled sales that the valuation ends with are just those that were oversold and not yet
+  corrected, each with the units and the provisional cost that are left.
+
+These hold for the figures behind `--months`, over all items, whenever it gives an answer. The claims are
+in src/months.stet, src/ledger.stet and src/corrections.stet.
+- Restating never makes or loses a cent. The months' Goods gone adds up to the new valuation's, and their
+  Moved adds up to nothing, however months close.
+- A cost is posted to the earliest month, from the one where it belongs, that's open on its row's date.
+  Just that amount is moved, from the row's month to that one.
+- Entering a row or posting its cost changes nothing that's kept for a month that had closed by its date.
+  That the printed line then stays the same is only tested.
+- Given how many of a delivery's units left in each month, a freight cost is shared between those months
+  with nothing lost, no negative share, and each running total right to the nearest cent. Finding those
+  units is only tested.
 
 ## What's only tested
 - That a refusal names the list's earliest mistake. It's tried on generated lists with mistakes of many
@@ -109,8 +176,12 @@ in src/valuation.stet and in src/comparison.stet, and src/rules.stet spells out 
   codes. Names are tried in generated spellings.
 - The profit overstated, unit costs, totals and the printed tables. Every printed figure is compared
   with a plain version's on generated lists, with the real Python and with made-up answers.
+- Reading dates, finding the months to which costs belong, each month's own figures, and the three tables
+  of `--months`. Every figure in them is compared with a plain version's on generated lists. Each closed
+  month's line is also compared with the one that's printed without the rows dated after its closing.
 - The Python, of which nothing is proved. It's compared with a model on generated movements. Its answer
   is checked on every call: if Python crashes, or the answer has the wrong type or is too long, the
   command stops with exit code 101 and no tables.
 
-A million movements of 5,000 items take about 13 seconds and 320 MB.
+A million movements of 5,000 items take about 13 seconds and 380 MB. `--months` adds about a tenth to the
+time, and takes 460 MB with a journal of 400,000 lines.

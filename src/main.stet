@@ -13,6 +13,11 @@ import ./report
 import ./valuation
 
 // Values stock at average cost, by the old routine and the new, and shows where they diverge.
+//
+// --months adds each month's cost, a journal of late corrections and the sales still unsettled. It
+// needs a date column, from 1970 to 2099, in which one item's dates never go backwards. A late
+// delivery's or freight bill's cost is posted to the months in which its goods left. With --close,
+// a cost for a month that had closed by its row's date goes to the earliest month still open.
 data Options {
   file: cli.File?,     // CSV with the columns item, kind, quantity, amount and reference
   trace: Bool,         // follow each item that diverges through all of its movements

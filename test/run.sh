@@ -15,6 +15,9 @@ grep -q 'on line 2' err
 "$PROGRAM" --trace < "$sample/movements.csv" > out
 { cat "$sample/summary.txt"; echo; cat "$sample/traces.txt"; } | diff - out
 
+"$PROGRAM" --months --close 10 "$sample/dated.csv" | diff "$sample/months.txt" -
+"$PROGRAM" --help | grep -q 'earliest month still open'
+
 code=0
 "$PROGRAM" --no-such-option < /dev/null > out 2> err || code=$?
 test "$code" = 2
