@@ -1,12 +1,7 @@
 # Notes
 
 ## Open questions
-This answer was chosen here, and the owner may want another.
-
-- **If a month's figure doesn't fit in 64 bits, are the figures that come from it "too large" too?** No.
-  Its exact value is known, so Restated gone, Profit overstated and the Total line are printed whenever
-  they fit themselves, and the total Restated gone always reads as the new valuation's goods gone does.
-  The decision below on totals is taken to cover only the old routine's lost figures in this table.
+None.
 
 ## Rules that must always hold
 1. Money spent equals stock value plus the cost of goods gone, to the cent, after every movement.
@@ -49,6 +44,9 @@ This answer was chosen here, and the owner may want another.
 - **A total that needs a figure that's too large is "too large",** since leaving out the worst item would
   mislead. So one such item hides the old totals and the total profit overstated. The other items' own
   lines are still printed.
+- **A figure in the months' table is printed whenever it fits itself,** even if one that it comes from
+  doesn't fit in 64 bits, since its exact value is known. So the total Restated gone always reads as the
+  new valuation's goods gone does. There, the decision on totals only covers the old routine's lost figures.
 - **A mistake in a row of several lines is named by the row's first.** A quote that's left open joins the
   lines below it to its row, so a later line would pass the real mistake off as sound.
 - **A list that isn't UTF-8 gets a line,** like any other mistake: "the list isn't UTF-8 text, on line 7".
