@@ -1,7 +1,18 @@
 # Notes
 
 ## Open questions
-None.
+These answers were chosen here, and the owner may want others.
+
+- **What does a return cost if its delivery's price would break rule 2 or 4?** What the shelf is worth.
+  Sales leave at the average, so the shelf may no longer hold that delivery's cost. The goods gone bear
+  the difference from the credit, and a later return doesn't make it up.
+  - A return that empties the shelf takes all of its value. Buy 10 for 10.00 and 10 for 30.00, sell 10,
+    and send back either delivery: it costs 20.00, or an empty shelf would be worth 10.00 or -10.00.
+  - No other return takes more than the shelf is worth. Buy 100 for 100.00 and 10 for 1,000.00, sell 50,
+    and send the 10 back: they cost 600.00, and the 50 that are left are worth 0.00, and not -400.00.
+- **May a return leave the rest worth more than any price that was paid?** Yes, since no rule forbids it.
+  Buy 10 for 10.00 and 10 for 1,000.00, sell 10, and send back 9 of the first delivery: they cost 9.00,
+  and the last unit is worth 496.00.
 
 ## Rules that must always hold
 1. Money spent equals stock value plus the cost of goods gone, to the cent, after every movement.
@@ -19,6 +30,8 @@ None.
    gone, however months close.
 10. Once a month has closed, rows dated after its closing never change a figure on its line.
 11. Without `--months`, dates never change a figure, or whether the list is accepted.
+12. A return's reference changes nothing that's printed, or whether the list is accepted, unless it names
+    an earlier delivery of its item.
 
 ## Decided by the owner
 - **The old routine** is legacy/valuation.py. None was given, so it was written from the brief: one
@@ -27,11 +40,16 @@ None.
   or the latest delivery's unit cost if all of that delivery went to settle earlier sales. It's zero if
   the item has never been delivered. The average comes from whole cents, so once 9,999 of 10,000 units
   for 140.00 are sold, a sale of 50,001 is put at 500.01, and not 700.01.
-- **The goods gone bear a supplier's credit that differs from the average cost.** The goods leave at the
-  average, so a return doesn't change what the rest are worth. That can show a profit: buy 10 for 10.00
-  and 10 for 90.00, send the second lot back for 90.00, and the goods gone are -40.00.
-- **More can be returned than is in stock,** since its delivery may not be entered yet. The excess waits
-  in the same queue as the provisional sales, and counts as one of them.
+- **A return that names an earlier delivery of its item leaves at that delivery's unit cost,** without
+  freight, which the supplier doesn't refund. For several against one delivery, the running total is
+  rounded. One that takes that total past the delivery's units is refused, as is one that names several.
+- **Any other return leaves at the average,** since its reference may be a credit note's number. That can
+  show a profit: buy 10 for 10.00 and 10 for 90.00, send the second lot back for 90.00 without naming
+  it, and the goods gone are -40.00.
+- **The goods gone bear a supplier's credit that differs from the return's cost,** in the return's month.
+- **More can be returned than is in stock,** since its delivery may not be entered yet. All of such a
+  return is costed at the average, even if it names a delivery, though its units then count in that
+  delivery's running total. The excess waits in the same queue as the provisional sales, and counts as one.
 - **The stock bears a freight bill's share for its delivery's units that are still on the shelf,** taking
   goods to leave oldest first. The rest is a cost of goods gone. Returns leave oldest first too, so the
   freight on a delivery that was sent back can land on the stock.
@@ -58,9 +76,9 @@ None.
   around them, and the reference column may be left out. A row of blank cells is skipped.
 - Accents are matched by Unicode's canonical equivalence, and the invisible characters are its default
   ignorable ones. A zero-width space is invisible, so it doesn't separate two words.
-- A freight bill's reference is printed as its delivery wrote it, less the spaces around it.
+- A freight bill's or a return's reference is printed as its delivery wrote it, less the spaces around it.
 - Deliveries of different items may share a reference. Two of the same item may too, but a later freight
-  bill that names it is refused.
+  bill or return that names it is refused.
 - No amount may be negative, and a sale with an amount is refused, so that nobody takes it for a cost.
 - With `--months`, the date column can't be repeated. Any kind of space may surround a date, but an
   invisible character in one is a mistake, as it is in a number.
