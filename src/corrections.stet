@@ -22,7 +22,7 @@ pub fn find(entries: [Entry], steps: [Step]) -> List<Correction> {
         flow.receive(quantity, reference)
         parts = by_month_of_sale(steps[at].settlements, entries)
       }
-      :sale(quantity) | :supplier_return(quantity, _) => flow.remove(quantity, own_month)
+      :sale(quantity) | :supplier_return(quantity, _, _) => flow.remove(quantity, own_month)
       :freight(_, reference) => {
         for_goods_gone = steps[at].books.goods_gone - steps[at - 1].books.goods_gone
         parts = spread(for_goods_gone, flow.departures_of(reference))

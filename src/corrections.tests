@@ -16,7 +16,7 @@ test "a delivery's corrections are added up for each earlier month" {
   expect corrections_of([
     (1, :delivery(1, 2, "")),
     (1, :sale(3)),
-    (1, :supplier_return(1, 9)),
+    (1, :supplier_return(1, 9, "")),
     (3, :sale(4)),
     (4, :sale(5)),
     (4, :delivery(10, 15, "")),
@@ -37,7 +37,7 @@ test "freight follows its own delivery's units, oldest first" {
     (1, :sale(1)),
     (2, :delivery(4, 0, "A")),
     (2, :delivery(4, 0, "B")),
-    (2, :supplier_return(3, 0)),
+    (2, :supplier_return(3, 0, "")),
     (3, :sale(1)),
     (4, :sale(1)),
     (4, :freight(8, "A")),

@@ -14,7 +14,7 @@ pub fn movements_of(events: [Event]) -> List<Movement> {
         movements.push(:delivery(units, Money.units(cents), reference))
       }
       :sell(units) => movements.push(:sale(units))
-      :send_back(units, cents) => movements.push(:supplier_return(units, Money.units(cents)))
+      :send_back(units, cents) => movements.push(:supplier_return(units, Money.units(cents), ""))
       :bill(cents) => if not reference.is_empty() {
         movements.push(:freight(Money.units(cents), reference))
       }

@@ -105,7 +105,7 @@ fn csv_cells(moved: Movement) -> Text {
   match moved {
     :delivery(quantity, cost, reference) => "delivery,{quantity},{cost},{reference}"
     :sale(quantity) => "sale,{quantity},,"
-    :supplier_return(quantity, credit) => "return,{quantity},{credit},"
+    :supplier_return(quantity, credit, _) => "return,{quantity},{credit},"
     :freight(bill, reference) => "freight,,{bill},{reference}"
   }
 }

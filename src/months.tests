@@ -107,7 +107,7 @@ test "old figures are too large from the month in which any item's become so" {
 
 test "a figure that doesn't fit is too large, and hides no other" {
   most = Money.units(Int.max_value())
-  item = monthly("rice", [:delivery(1, most, ""), :sale(1), :supplier_return(1, most)])
+  item = monthly("rice", [:delivery(1, most, ""), :sale(1), :supplier_return(1, most, "")])
   expect printed([item, item], none)[1..5] == [
     "2026-01 too large too large 0.00 0.00 0.00 0.00 0.00",
     "2026-02 0.00 0.00 too large 0.00 too large too large 0.00",
@@ -118,7 +118,7 @@ test "a figure that doesn't fit is too large, and hides no other" {
 
 test "a total that fits is printed, even if its months don't" {
   most = Money.units(Int.max_value())
-  item = monthly("rice", [:delivery(1, most, ""), :supplier_return(1, most)])
+  item = monthly("rice", [:delivery(1, most, ""), :supplier_return(1, most, "")])
   expect printed([item, item], none)[1..] == [
     "2026-01 too large too large 0.00 0.00 0.00 0.00 0.00",
     "2026-02 too large 0.00 0.00 0.00 0.00 0.00 0.00",

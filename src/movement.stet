@@ -6,11 +6,12 @@ pub type Amount = Money where it >= 0, "can't be negative"
 pub type Quantity = Int where it >= 1, "must be at least 1"
 
 // Each amount is for the whole movement, and not for one unit. A reference is a delivery's number,
-// such as the one on its delivery note, and is empty if it has none.
+// such as the one on its delivery note, and is empty if it has none. A return is read with an empty
+// one unless it names an earlier delivery.
 pub type Movement =
   | delivery(quantity: Quantity, cost: Amount, reference: Text)
   | sale(quantity: Quantity)
-  | supplier_return(quantity: Quantity, credit: Amount)
+  | supplier_return(quantity: Quantity, credit: Amount, reference: Text)
   | freight(bill: Amount, reference: Text)
 
 // A movement, and the line of the list that it's on. It has a date if the list's dates were read.

@@ -141,7 +141,8 @@ fn Row.movement(self, edit references: Spellings) -> Movement? {
     (:delivery, some(quantity), some(cost)) =>
       :delivery(quantity, cost, references.as_first_written(@reference))
     (:sale, some(quantity), none) => :sale(quantity)
-    (:supplier_return, some(quantity), some(credit)) => :supplier_return(quantity, credit)
+    (:supplier_return, some(quantity), some(credit)) =>
+      :supplier_return(quantity, credit, references.find(@reference) else "")
     (:freight, none, some(bill)) if not names.is_blank(@reference) =>
       :freight(bill, references.as_first_written(@reference))
     else => none

@@ -26,7 +26,7 @@ test "each item gets its own entries, with their lines" {
   expect items.get("oil") == [Entry { line: 3, movement: :sale(3) }]
   expect items.get("rice") == [
     Entry { line: 2, movement: :delivery(10, 20.50, "D1") },
-    Entry { line: 5, movement: :supplier_return(2, 4) },
+    Entry { line: 5, movement: :supplier_return(2, 4, "") },
     Entry { line: 7, movement: :freight(1.50, "D1") },
   ]
 }
@@ -209,6 +209,26 @@ test "a bill's reference is spelled as on its own item's delivery" {
   expect items.values()[1][2].movement == :freight(1, "D  1")
 }
 
+test "a return keeps its reference just if an earlier delivery of its item has it" {
+  ignored = each("", "\u{200b}", "CN12", "d 1", "D9", "D  2")
+  items = read(
+    header + """
+      oil,delivery,1,1,D9
+      rice,delivery,9,1,D 1
+      rice,return,1,1, D\u{a0} 1
+      rice,return,1,1,{ignored}
+      rice,delivery,1,1,D 2
+      """
+  )
+
+  expect items.values()[1].map(entry => entry.movement) == [
+    :delivery(9, 1, "D 1"),
+    :supplier_return(1, 1, "D 1"),
+    :supplier_return(1, 1, ""),
+    :delivery(1, 1, "D 2"),
+  ]
+}
+
 type Places = Int where 0 <= it <= 6
 type Fraction = Int where 0 <= it <= 99
 
@@ -221,7 +241,7 @@ table Priced | cells: Str {
 
 fn amount_in(row: Priced, written: Str) -> Amount {
   match read(header + "rice,{row.cells},{written},D1").values()[0][0].movement {
-    :delivery(_, amount, _) | :supplier_return(_, amount) | :freight(amount, _) => amount
+    :delivery(_, amount, _) | :supplier_return(_, amount, _) | :freight(amount, _) => amount
     :sale(_) => panic("it isn't a sale")
   }
 }

@@ -17,6 +17,13 @@ pub fn Spellings.as_first_written(edit self, name: Str) -> Text {
   @first_by_key.get_or_insert_by(key(name), () => unicode.trim(name))
 }
 
+// Returns the name as it was first written, or none if it hasn't been. Asking doesn't count as
+// writing it, so a name that's ignored can't decide how a later one is printed.
+pub fn Spellings.find(self, name: Str) -> Text? {
+  if is_blank(name) { return none }
+  @first_by_key.get(key(name))
+}
+
 // Invisible characters go first, since one can split a run of spaces, or a letter from its accent.
 fn key(name: Str) -> Text {
   var visible = ""

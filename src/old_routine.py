@@ -19,7 +19,7 @@ def as_tuple(movement: Movement) -> tuple[str, int, int]:
             return "delivery", quantity, to_cents(cost)
         case Movement.sale(quantity):
             return "sale", quantity, 0
-        case Movement.supplier_return(quantity, credit):
+        case Movement.supplier_return(quantity, credit, _):
             return "return", quantity, to_cents(credit)
         case Movement.freight(bill, _):
             return "freight", 0, to_cents(bill)

@@ -21,7 +21,8 @@ test "a delivery into negative stock gives an absurd unit cost" {
 }
 
 test "returns and freight leave value on an empty shelf" {
-  expect final_books([:delivery(10, 20, ""), :supplier_return(10, 18)]) == Books { stock_value: 2 }
+  expect final_books([:delivery(10, 20, ""), :supplier_return(10, 18, "")])
+    == Books { stock_value: 2 }
   expect final_books([:delivery(10, 20, "A"), :sale(10), :freight(5, "A")])
     == Books { stock_value: 5, goods_gone: 20 }
 }
@@ -48,7 +49,7 @@ fn model_books(movements: [Movement]) -> List<Books> {
         value -= cost
         gone += cost
       }
-      :supplier_return(quantity, credit) => {
+      :supplier_return(quantity, credit, _) => {
         count -= quantity
         value -= credit.units
       }
@@ -83,6 +84,6 @@ test "it stops where the model does when small movements compound" {
 }
 
 test "half a cent goes up, even if the average is negative" {
-  expect final_books([:delivery(3, 0, ""), :supplier_return(1, 0.03), :sale(1)])
+  expect final_books([:delivery(3, 0, ""), :supplier_return(1, 0.03, ""), :sale(1)])
     == Books { quantity: 1, stock_value: -0.02, goods_gone: -0.01 }
 }

@@ -69,7 +69,7 @@ fn freight_in(month: YearMonth, item: Comparison, at: Int, reference: Str) -> In
   for entry in item.entries[..at] {
     match entry.movement {
       :delivery(units, _, number) => shelf.grow_by(units, number)
-      :sale(units) | :supplier_return(units, _) =>
+      :sale(units) | :supplier_return(units, _, _) =>
         waiting.grow_by(units, date_of(entry).year_month())
       :freight(_, _) => {}
     }

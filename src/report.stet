@@ -219,7 +219,8 @@ fn describe(movement: Movement) -> Text {
   match movement {
     :delivery(quantity, cost, _) => "delivery of {quantity.with_commas()} for {money(cost)}"
     :sale(quantity) => "sale of {quantity.with_commas()}"
-    :supplier_return(quantity, credit) => "return of {quantity.with_commas()} for {money(credit)}"
+    :supplier_return(quantity, credit, _) =>
+      "return of {quantity.with_commas()} for {money(credit)}"
     :freight(bill, reference) => "freight of {money(bill)} on {reference}"
   }
 }

@@ -25,7 +25,7 @@ pub spec fn latest_books(steps: [Step]) -> Books {
 spec fn leaves_at_average(entries: [Entry], steps: [Step], moved: Movement, step: Step) -> Bool {
   (quantity, credit) = match moved {
     :sale(sold) => (sold, Money.units(0))
-    :supplier_return(returned, amount) => (returned, amount)
+    :supplier_return(returned, amount, _) => (returned, amount)
     else => return true
   }
 
@@ -175,14 +175,14 @@ pub spec fn total_cents(entries: [Entry]) -> Int { entries.sum(entry => cents_in
 
 pub spec fn units_in(moved: Movement) -> Int {
   match moved {
-    :delivery(quantity, _, _) | :sale(quantity) | :supplier_return(quantity, _) => quantity
+    :delivery(quantity, _, _) | :sale(quantity) | :supplier_return(quantity, _, _) => quantity
     :freight(_, _) => 0
   }
 }
 
 pub spec fn cents_in(moved: Movement) -> Int {
   match moved {
-    :delivery(_, amount, _) | :supplier_return(_, amount) | :freight(amount, _) => amount.units
+    :delivery(_, amount, _) | :supplier_return(_, amount, _) | :freight(amount, _) => amount.units
     :sale(_) => 0
   }
 }

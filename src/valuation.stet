@@ -134,7 +134,7 @@ fn Account.post(edit self, entry: Entry, past: ProofOnly<Past>) -> Step {
       cost = @stock.remove(entry.line, quantity)
       @book(spent: 0, gone: cost)
     }
-    :supplier_return(quantity, credit) => {
+    :supplier_return(quantity, credit, _) => {
       cost = @stock.remove(entry.line, quantity)
       @book(spent: -credit, gone: cost - credit)
     }
@@ -189,7 +189,7 @@ pub spec fn has_sensible_value(books: Books) -> Bool {
 spec fn units_added(movement: Movement) -> Int {
   match movement {
     :delivery(quantity, _, _) => quantity
-    :sale(quantity) | :supplier_return(quantity, _) => -quantity
+    :sale(quantity) | :supplier_return(quantity, _, _) => -quantity
     :freight(_, _) => 0
   }
 }
@@ -197,7 +197,7 @@ spec fn units_added(movement: Movement) -> Int {
 spec fn money_paid(movement: Movement) -> Money {
   match movement {
     :delivery(_, amount, _) | :freight(amount, _) => amount
-    :supplier_return(_, credit) => -credit
+    :supplier_return(_, credit, _) => -credit
     :sale(_) => 0
   }
 }

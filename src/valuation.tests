@@ -14,13 +14,14 @@ test "a delivery into negative stock is shelved at its own cost" {
 }
 
 test "a return leaves at the average, and the goods gone bear what isn't credited" {
-  expect final_books([:delivery(10, 20, ""), :supplier_return(5, 9)])
+  expect final_books([:delivery(10, 20, ""), :supplier_return(5, 9, "")])
     == Books { quantity: 5, stock_value: 10, goods_gone: 1 }
-  expect final_books([:delivery(10, 20, ""), :supplier_return(10, 25)]) == Books { goods_gone: -5 }
+  expect final_books([:delivery(10, 20, ""), :supplier_return(10, 25, "")])
+    == Books { goods_gone: -5 }
 }
 
 test "a return entered before its delivery is settled like a sale" {
-  expect final_books([:supplier_return(2, 6), :delivery(10, 30, "")])
+  expect final_books([:supplier_return(2, 6, ""), :delivery(10, 30, "")])
     == Books { quantity: 8, stock_value: 24 }
 }
 
@@ -151,7 +152,7 @@ test "matches a simple model" (events: List<Event>) {
         model.take_out(line, units)
       }
       :send_back(units, cents) => {
-        movements.push(:supplier_return(units, Money.units(cents)))
+        movements.push(:supplier_return(units, Money.units(cents), ""))
         model.take_out(line, units)
         model.gone -= cents
       }
