@@ -16,10 +16,18 @@ pub table Refusal    | message: Str {
   too_large          | "the figures are too large to count"
   unknown_delivery   | "no earlier delivery of this item has that reference"
   ambiguous_delivery | "more than one delivery of this item has that reference"
+  too_many_returned  | "more units are sent back against that delivery than it brought"
 }
 
-// What a reference names. `received` counts the item's units up to the end of that delivery.
-pub type Named = one(quantity: Quantity, received: Count) | several
+pub data Delivery {
+  quantity: Quantity,
+  cost: Amount,         // This is without freight.
+  received: Count,      // This counts the item's units up to the end of this delivery.
+  returned: Count = 0,  // This counts the units of the returns that have named it.
+}
+
+// What a reference names.
+pub type Named = one(Delivery) | several
 
 pub type Stock {
   pub readonly shelf: Lot = Lot {},
@@ -29,7 +37,7 @@ pub type Stock {
   // Its average prices a sale from an empty shelf. It's empty until the first delivery.
   last_known: Lot = Lot {},
 
-  // These let a freight bill find out how much of its delivery is left.
+  // These let a freight bill find out how much of its delivery is left, and a return what it cost.
   pub readonly received: Count = 0,
   pub readonly deliveries: Map<Text, Named> = Map(),
 }
@@ -38,7 +46,9 @@ pub type Stock {
   claim every sale in @unsettled.items() { sale.goods.quantity > 0 }
   claim if @shelf.quantity == 0 { @shelf.cost == 0 }
   claim every _, named in @deliveries {
-    if named is :one(quantity, received) { quantity <= received <= @received }
+    if named is :one(delivery) {
+      delivery.returned <= delivery.quantity <= delivery.received <= @received
+    }
   }
 
   // Nothing is shelved while a sale is waiting.
@@ -108,6 +118,35 @@ fn cost_at_average(quantity: Quantity, average: Lot) -> Amount {
   average.cost.mul_div(quantity, average.quantity, :half_up) else fail Refusal.too_large
 }
 
+// Takes goods out at the cost of the delivery that the reference names, or at the average if it
+// names none, and returns what they cost.
+pub fn Stock.send_back(edit self, line: Int, quantity: Quantity, reference: Str) -> Amount {
+  named = @deliveries.get(reference) else return @remove(line, quantity)
+  :one(delivery) = named else fail Refusal.ambiguous_delivery
+  if quantity > delivery.quantity - delivery.returned { fail Refusal.too_many_returned }
+
+  // Sales leave at the average, so the shelf may no longer hold what this delivery cost. It can't
+  // give up more than it's worth, or keep any value once it's empty.
+  cost = if quantity < @shelf.quantity {
+    taken = min(delivery.cost_of_next_return(quantity), @shelf.cost)
+    @shelf = Lot { quantity: @shelf.quantity - quantity, cost: @shelf.cost - taken }
+    taken
+  } else {
+    @remove(line, quantity)
+  }
+
+  @deliveries[reference] = :one(Delivery { ..delivery, returned: delivery.returned + quantity })
+  cost
+}
+
+// It's the running total that's rounded, so that all of a delivery's units cost just its amount.
+fn Delivery.cost_of_next_return(self, quantity: Quantity) -> Amount {
+  require quantity <= @quantity - @returned
+
+  goods = Lot { quantity: @quantity, cost: @cost }
+  goods.cost_of(@returned + quantity) - goods.cost_of(@returned)
+}
+
 // Settles the oldest provisional sales at the delivery's own cost, and shelves what's left of it.
 pub fn Stock.receive(
   edit self,
@@ -151,7 +190,7 @@ pub fn Stock.receive(
     @deliveries[reference] = if @deliveries.has(reference) {
       :several
     } else {
-      :one(quantity, received)
+      :one(Delivery { quantity, cost, received })
     }
   }
 
@@ -166,11 +205,11 @@ pub fn Stock.add_freight(edit self, bill: Amount, reference: Str) -> Amount {
   claim @quantity() == old @quantity() and @unsettled.items() == old @unsettled.items()
   claim identical(self, Stock { ..old self, shelf: @shelf })
   claim if succeeds {
-    @deliveries.get(reference) is some(:one(delivered, received_then))
+    @deliveries.get(reference) is some(:one(delivery))
       and bill - result == lot.share(
         bill,
-        min(max(@quantity() - (@received - received_then), 0), delivered),
-        delivered,
+        min(max(@quantity() - (@received - delivery.received), 0), delivery.quantity),
+        delivery.quantity,
       )
   }
 
@@ -179,13 +218,13 @@ pub fn Stock.add_freight(edit self, bill: Amount, reference: Str) -> Amount {
   claim if succeeds and @quantity() == @received { result == 0 }
 
   named = @deliveries.get(reference) else fail Refusal.unknown_delivery
-  :one(quantity, received) = named else fail Refusal.ambiguous_delivery
+  :one(delivery) = named else fail Refusal.ambiguous_delivery
 
   // Goods are taken to leave oldest first, so the shelf holds the later deliveries before this one.
-  received_since = @received - received
-  on_shelf = (@shelf.quantity - received_since).clamp(0, quantity)
+  received_since = @received - delivery.received
+  on_shelf = (@shelf.quantity - received_since).clamp(0, delivery.quantity)
 
-  var freight = Lot { quantity, cost: bill }
+  var freight = Lot { quantity: delivery.quantity, cost: bill }
   share = freight.split_off(on_shelf).cost
   @shelf.cost = @shelf.cost.checked_add(share) else fail Refusal.too_large
   freight.cost

@@ -78,6 +78,71 @@ test "a freight bill has to name exactly one delivery" {
   expect stock.add_freight(5, "A") fails :ambiguous_delivery
 }
 
+// It has 10 units from A at 1.00 each, and 10 from B at 3.00.
+fn two_deliveries() -> Stock {
+  var stock = stocked(10, 10)
+  _ = stock.receive(10, 30, "B")
+  stock
+}
+
+test "a return costs what its delivery did, without the freight" {
+  var stock = two_deliveries()
+  _ = stock.add_freight(5, "B")
+  expect stock.send_back(4, 4, "B") == 12 and stock.send_back(5, 4, "A") == 4
+  expect stock.quantity() == 12 and stock.value() == 29
+}
+
+test "a return that names no delivery costs the average" {
+  var stock = two_deliveries()
+  _ = stock.receive(20, 40)
+  expect stock.send_back(4, 21, each("", "CN12")) == 42
+}
+
+test "it's the running total of a delivery's returns that's rounded" {
+  var stock = stocked(10, 10)
+  _ = stock.receive(3, 10, "B")
+  expect stock.send_back(3, 1, "B") == 3.33
+  expect stock.send_back(4, 1, "B") == 3.34
+  expect stock.send_back(5, 1, "B") == 3.33
+}
+
+test "a return of more than the shelf holds costs the average, and its units count" {
+  var stock = stocked(3, 10)
+  _ = stock.receive(1, 2)
+  _ = stock.remove(3, 4)
+  expect stock.send_back(4, 1, "A") == 3
+  expect stock.receive(10, 50)
+    == [Settlement { line: 4, quantity: 1, provisional_cost: 3, actual_cost: 5 }]
+  expect stock.send_back(6, 1, "A") == 3.34
+  expect stock.send_back(7, 2, "A") fails :too_many_returned
+}
+
+test "a return that empties the shelf leaves no value on it, and its average is remembered" {
+  var stock = two_deliveries()
+  _ = stock.remove(3, 10)
+  expect stock.send_back(4, 10, each("A", "B")) == 20 and stock.value() == 0
+  expect stock.remove(5, 1) == 2
+}
+
+test "a return never takes more than the shelf is worth, and the next doesn't make it up" {
+  var stock = stocked(100, 100)
+  _ = stock.receive(10, 1000, "B")
+  _ = stock.remove(3, 50)
+  expect stock.send_back(4, 9, "B") == 600
+  expect stock.quantity() == 51 and stock.value() == 0
+  _ = stock.receive(1, 500)
+  expect stock.send_back(6, 1, "B") == 100
+}
+
+test "a return can't name several deliveries, or send back more than its own brought" {
+  var stock = two_deliveries()
+  _ = stock.send_back(3, 6, "A")
+  expect stock.send_back(4, each(5, 15, Int.max_value()), "A") fails :too_many_returned
+  expect stock.send_back(4, 4, "A") == 4
+  _ = stock.receive(1, 2, "B")
+  expect stock.send_back(6, 1, "B") fails :ambiguous_delivery
+}
+
 test "figures that don't fit are refused" {
   var stock = stocked(1, 90_000_000_000_000_000)
   expect stock.receive(1, 90_000_000_000_000_000) fails :too_large

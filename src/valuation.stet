@@ -134,8 +134,8 @@ fn Account.post(edit self, entry: Entry, past: ProofOnly<Past>) -> Step {
       cost = @stock.remove(entry.line, quantity)
       @book(spent: 0, gone: cost)
     }
-    :supplier_return(quantity, credit, _) => {
-      cost = @stock.remove(entry.line, quantity)
+    :supplier_return(quantity, credit, reference) => {
+      cost = @stock.send_back(entry.line, quantity, reference)
       @book(spent: -credit, gone: cost - credit)
     }
     :freight(bill, reference) => {

@@ -1,3 +1,4 @@
+import ./helpers
 import ./old_routine { OldRoutine }
 
 fn valuation_of(movements: [Movement]) -> Valuation {
@@ -13,7 +14,7 @@ test "a delivery into negative stock is shelved at its own cost" {
     == Books { quantity: 1, stock_value: 3, goods_gone: 320 }
 }
 
-test "a return leaves at the average, and the goods gone bear what isn't credited" {
+test "an unnamed return leaves at the average, and the goods gone bear what isn't credited" {
   expect final_books([:delivery(10, 20, ""), :supplier_return(5, 9, "")])
     == Books { quantity: 5, stock_value: 10, goods_gone: 1 }
   expect final_books([:delivery(10, 20, ""), :supplier_return(10, 25, "")])
@@ -63,7 +64,13 @@ test "any movements are valued or refused, with no panic" (movements: List<Movem
 // Small numbers make the count cross zero often.
 type Few = Int where 1 <= it <= 9
 type Cents = Int where 0 <= it <= 5000
-type Event = buy(Few, Cents) | sell(Few) | send_back(Few, Cents) | bill(which: u8, Cents)
+
+type Event =
+  | buy(Few, Cents)
+  | sell(Few)
+  | send_back(Few, Cents)
+  | send_back_on(which: u8, Few, Cents)
+  | bill(which: u8, Cents)
 
 // The rules of README.md in whole cents, with a list item for each unit on the shelf.
 type Model {
@@ -71,7 +78,8 @@ type Model {
   shelf_cents: Int = 0,
   waiting: List<(Int, Int, Int)> = [],  // Each sale's line, units and cents.
   average: (Int, Int) = (0, 1),         // Cents, and the units that they bought.
-  deliveries: List<Int> = [],           // The units in each.
+  deliveries: List<(Int, Int)> = [],    // The cents and units of each.
+  sent_back: List<Int> = [],            // The delivery that each returned unit named.
   gone: Int = 0,
 }
 
@@ -97,7 +105,7 @@ fn Model.buy(edit self, units: Int, cents: Int) -> List<Settlement> {
   for _ in needed..units { @shelf.push(@deliveries.size) }
   @shelf_cents += shelved_cents
   @gone += cents - shelved_cents
-  @deliveries.push(units)
+  @deliveries.push((cents, units))
   @average = (cents, units)
 
   var settled = List<Settlement>(), units_used = 0, cents_used = 0
@@ -123,8 +131,34 @@ fn Model.buy(edit self, units: Int, cents: Int) -> List<Settlement> {
   settled
 }
 
+// Returns false if the delivery didn't bring that many.
+fn Model.send_back(edit self, line: Int, delivery: Int, units: Int) -> Bool {
+  (paid, brought) = @deliveries[delivery]
+  earlier = @sent_back.count(unit => unit == delivery)
+  if earlier + units > brought { return false }
+  @sent_back.grow_by(units, delivery)
+  if units > @shelf.size {
+    @take_out(line, units)
+    return true
+  }
+
+  @average = (@shelf_cents, @shelf.size)
+  @shelf.remove_range(0, units)
+  cents = nearest(paid, earlier + units, brought) - nearest(paid, earlier, brought)
+  @shelf_cents -= cents
+  @gone += cents
+
+  // The goods gone bear whatever would break rule 2 or 4 of NOTES.md.
+  if @shelf.is_empty() or @shelf_cents < 0 {
+    @gone += @shelf_cents
+    @shelf_cents = 0
+  }
+
+  true
+}
+
 fn Model.bill(edit self, delivery: Int, cents: Int) {
-  kept = nearest(cents, @shelf.count(unit => unit == delivery), @deliveries[delivery])
+  kept = nearest(cents, @shelf.count(unit => unit == delivery), @deliveries[delivery].1)
   @shelf_cents += kept
   @gone += cents - kept
 }
@@ -156,6 +190,20 @@ test "matches a simple model" (events: List<Event>) {
         model.take_out(line, units)
         model.gone -= cents
       }
+      :send_back_on(which, units, cents) => {
+        delivery = Int(which) % (model.deliveries.size + 1)
+        moved: Movement = :supplier_return(units, Money.units(cents), "D{delivery}")
+        if delivery == model.deliveries.size {
+          model.take_out(line, units)  // That delivery is still to come.
+        } else if not model.send_back(line, delivery, units) {
+          expect steps_of(movements + [moved]) fails refused
+            and refused == Refused { line, reason: :too_many_returned }
+          continue
+        }
+
+        movements.push(moved)
+        model.gone -= cents
+      }
       :bill(which, cents) => {
         if model.deliveries.is_empty() { continue }
         delivery = Int(which) % model.deliveries.size
@@ -170,6 +218,25 @@ test "matches a simple model" (events: List<Event>) {
   expect expected == steps_of(movements).map(step => (step.books, step.settlements))
   expect model.waiting == valuation_of(movements).unsettled
     .map(sale => (sale.line, Int(sale.goods.quantity), sale.goods.cost.units))
+}
+
+test "a delivery that's all sent back for what it cost leaves the books as they were" (
+  earlier: List<helpers.Event>,
+  parts: [Few; 3],
+  cents: Cents,
+) {
+  var movements = helpers.movements_of(earlier)
+  oversold = -(final_books(movements)?.quantity else 0)
+  if oversold > 0 { movements.push(:delivery(oversold, 1, "")) }
+  before = final_books(movements) else Books {}
+
+  movements.append([
+    :delivery(parts.sum(), Money.units(cents), "new"),
+    :supplier_return(parts[0], 0, "new"),
+    :supplier_return(parts[1], Money.units(cents), "new"),
+    :supplier_return(parts[2], 0, "new"),
+  ])
+  expect final_books(movements) == before
 }
 
 type Trade = buy(Few, price: Cents) | sell(Few)

@@ -39,10 +39,10 @@ spec fn remembers(held: Stock, entries: [Entry], reference: Str) -> Bool {
   match held.deliveries.get(reference) {
     none => count == 0
     some(:several) => count > 1
-    some(:one(quantity, received)) => count == 1
+    some(:one(delivery)) => count == 1
       and rules.find_delivery(entries, reference) is some(at)
-      and quantity == rules.units_delivered(entries[at].movement)
-      and received == rules.total_delivered(entries[..at + 1])
+      and delivery.quantity == rules.units_delivered(entries[at].movement)
+      and delivery.received == rules.total_delivered(entries[..at + 1])
   }
 }
 
@@ -64,9 +64,9 @@ proof fn still_remembers(before: Stock, after: Stock, entries: [Entry], next: En
   } else if before.deliveries.has(named) {
     after.deliveries.get(named) is some(:several)
   } else {
-    after.deliveries.get(named) is some(:one(quantity, received))
-      and quantity == rules.units_delivered(next.movement)
-      and received == rules.total_delivered(entries) + quantity
+    after.deliveries.get(named) is some(:one(delivery))
+      and delivery.quantity == rules.units_delivered(next.movement)
+      and delivery.received == rules.total_delivered(entries) + delivery.quantity
   }
 
   claim remembers(after, entries + [next], named)
