@@ -96,7 +96,8 @@ fn described(moved: Movement) -> Text {
   match moved {
     :delivery(quantity, cost, _) => "delivery of {quantity} for {cost}"
     :sale(quantity) => "sale of {quantity}"
-    :supplier_return(quantity, credit, _) => "return of {quantity} for {credit}"
+    :supplier_return(quantity, credit, "") => "return of {quantity} for {credit}"
+    :supplier_return(quantity, credit, number) => "return of {quantity} for {credit} on {number}"
     :freight(bill, reference) => "freight of {bill} on {reference}"
   }
 }

@@ -219,8 +219,10 @@ fn describe(movement: Movement) -> Text {
   match movement {
     :delivery(quantity, cost, _) => "delivery of {quantity.with_commas()} for {money(cost)}"
     :sale(quantity) => "sale of {quantity.with_commas()}"
-    :supplier_return(quantity, credit, _) =>
-      "return of {quantity.with_commas()} for {money(credit)}"
+    :supplier_return(quantity, credit, reference) => {
+      on_delivery = if reference.is_empty() { "" } else { " on {reference}" }
+      "return of {quantity.with_commas()} for {money(credit)}{on_delivery}"
+    }
     :freight(bill, reference) => "freight of {money(bill)} on {reference}"
   }
 }
