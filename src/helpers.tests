@@ -1,20 +1,33 @@
 // Makes sound lists of movements from generated values.
 import ./movement { Money, Movement }
 
-// Small numbers make the count cross zero often. A freight bill names the latest delivery.
+// Small numbers make the count cross zero often. A freight bill names the latest delivery. So does
+// `send_back_on`, for as many units as can still go back against it.
 pub type Few = Int where 1 <= it <= 9
-pub type Event = buy(Few, cents: u16) | sell(Few) | send_back(Few, cents: u16) | bill(cents: u16)
+
+pub type Event =
+  | buy(Few, cents: u16)
+  | sell(Few)
+  | send_back(Few, cents: u16)
+  | send_back_on(Few, cents: u16)
+  | bill(cents: u16)
 
 pub fn movements_of(events: [Event]) -> List<Movement> {
-  var movements = List<Movement>(), reference = ""
+  var movements = List<Movement>(), reference = "", returnable = 0
   for at, event in events {
     match event {
       :buy(units, cents) => {
         reference = "D{at}"
+        returnable = units
         movements.push(:delivery(units, Money.units(cents), reference))
       }
       :sell(units) => movements.push(:sale(units))
       :send_back(units, cents) => movements.push(:supplier_return(units, Money.units(cents), ""))
+      :send_back_on(units, cents) => if returnable > 0 {
+        returned = min(units, returnable)
+        returnable -= returned
+        movements.push(:supplier_return(returned, Money.units(cents), reference))
+      }
       :bill(cents) => if not reference.is_empty() {
         movements.push(:freight(Money.units(cents), reference))
       }

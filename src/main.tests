@@ -105,7 +105,7 @@ fn csv_cells(moved: Movement) -> Text {
   match moved {
     :delivery(quantity, cost, reference) => "delivery,{quantity},{cost},{reference}"
     :sale(quantity) => "sale,{quantity},,"
-    :supplier_return(quantity, credit, _) => "return,{quantity},{credit},"
+    :supplier_return(quantity, credit, reference) => "return,{quantity},{credit},{reference}"
     :freight(bill, reference) => "freight,,{bill},{reference}"
   }
 }
@@ -168,6 +168,36 @@ test "the new figures are printed as they are, whatever Python answers" (
   compared = compare_items(list)
   printed = report.summary(compared) + compared.filter_map(item => report.trace_of(item)).join("")
   expect plain_report.without_layout(printed) == plain_report.lines(expected)
+}
+
+// A return may have a credit note's number, another item's delivery's, or a later delivery's in
+// another spelling.
+test "a return's reference changes nothing unless it names an earlier delivery" (
+  events: [Event; 12],
+) with scenarios {
+  top = "{dated_header}2026-01-01,oil,delivery,1,1,oil 1\n"
+  var blank = copy top, noted = copy top
+  movements = movements_of(events)
+  for at, moved in movements {
+    row = "2026-{(at + 1).zero_pad(2)}-15,rice,{csv_cells(moved)}"
+    blank += "{row}\n"
+    noted += row
+    if moved is :supplier_return(_, _, "") {
+      later = movements[at..].filter_map(next => {
+        :delivery(_, _, reference) = next else return none
+        "\u{200b}{reference}"
+      })
+
+      noted += (later.first() else if at % 2 == 0 { "CN12" } else { "oil 1" })
+    }
+
+    noted += "\n"
+  }
+
+  with_tool(() => {
+    ran = run_command("--months --trace", input: blank)
+    expect ran.exit_code == 0 and run_command("--months --trace", input: noted) == ran
+  })
 }
 
 test "an accent that's encoded another way doesn't make another item" with scenarios {
@@ -294,13 +324,14 @@ test "a quote that's left open is reported there, and not at the next quote" wit
 }
 
 // What a row may be, and its message if that's a mistake. Each kind of mistake is here. Whether a
-// freight bill or a huge delivery is one depends on the item's rows above it.
+// freight bill, a return or a huge delivery is one depends on the item's rows above it.
 table Written  | cells: Str                        | mistake: Str {
   sale         | "sale,1,,"                        | ""
   two_lines    | "sale,1,,\"a\nb\""                | ""
   after_gap    | "sale,1,,\r\n"                    | ""
   delivery     | "delivery,1,0,D"                  | ""
   freight      | "freight,,0,D"                    | ""
+  sent_back    | "return,1,0,D"                    | ""
   huge         | "delivery,5000000000000000000,0," | ""
   bad_kind     | "theft,1,,"                       | "kind: must be"
   bad_quantity | "sale,x,,"                        | "quantity: must be a whole number"
@@ -322,7 +353,9 @@ fn mistake_in(row: (Item, Written), above: [(Item, Written)]) -> Str {
   deliveries = above.count(earlier => earlier == (item, :delivery))
   match written {
     :freight if deliveries == 0 => "no earlier delivery of this item"
-    :freight if deliveries > 1 => "more than one delivery of this item"
+    :freight | :sent_back if deliveries > 1 => "more than one delivery of this item"
+    :sent_back if above.find((item, :delivery)) is some(at) and above[at..].has(row) =>
+      "more units are sent back against that delivery"
     :huge if above.has(row) => "the figures are too large"
     else => written.mistake
   }
