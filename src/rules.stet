@@ -11,6 +11,7 @@ import ./valuation { Step }
 pub spec fn follows(entries: [Entry], steps: [Step], moved: Movement, step: Step) -> Bool {
   opaque
   leaves_at_average(entries, steps, moved, step)
+    and goes_back_at_own_cost(entries, steps, moved, step)
     and settles_oldest_first(entries, steps, step)
     and corrects_at_own_cost(steps, moved, step)
     and shares_freight(entries, steps, moved, step)
@@ -20,20 +21,55 @@ pub spec fn latest_books(steps: [Step]) -> Books {
   if steps.last() is some(step) { step.books } else { Books {} }
 }
 
-// A sale or a return takes its units out at the average, whether or not they're in stock. Whatever
-// the supplier doesn't credit is a cost of goods gone.
+// A sale takes its units out at the average, whether or not they're in stock. So does a return that
+// names no earlier delivery, or is for more than the shelf holds. Whatever the supplier doesn't
+// credit is a cost of goods gone.
 spec fn leaves_at_average(entries: [Entry], steps: [Step], moved: Movement, step: Step) -> Bool {
+  before = latest_books(steps)
   (quantity, credit) = match moved {
     :sale(sold) => (sold, Money.units(0))
-    :supplier_return(returned, amount, _) => (returned, amount)
+    :supplier_return(returned, amount, reference)
+      if count_deliveries(entries, reference) == 0 or returned > before.quantity =>
+        (returned, amount)
     else => return true
   }
 
-  before = latest_books(steps)
   average = latest_average(entries, steps)
   cost = share(average.cost, quantity, average.quantity)
   step.books.stock_value == before.stock_value - cost
     and step.books.goods_gone == before.goods_gone + cost - credit
+}
+
+// A return that names an earlier delivery names just one, and stays within its units. If the shelf
+// holds them, they cost their part of that delivery's amount, by the running total. But an empty
+// shelf has no value, and no shelf has less.
+pub spec fn goes_back_at_own_cost(
+  entries: [Entry],
+  steps: [Step],
+  moved: Movement,
+  step: Step,
+) -> Bool {
+  opaque
+  :supplier_return(quantity, credit, reference) = moved else return true
+  at = find_delivery(entries, reference) else return true
+  before = latest_books(steps)
+
+  delivered = units_delivered(entries[at].movement)
+  amount = cost_delivered(entries[at].movement)
+  earlier = total_returned(entries[at + 1..], reference)
+  price = share(amount, earlier + quantity, delivered) - share(amount, earlier, delivered)
+  left = if quantity == before.quantity {
+    Money.units(0)
+  } else {
+    max(before.stock_value - price, 0)
+  }
+
+  count_deliveries(entries, reference) == 1
+    and earlier + quantity <= delivered
+    and if quantity <= before.quantity {
+      step.books.stock_value == left
+        and step.books.goods_gone == before.goods_gone + (before.stock_value - left) - credit
+    }
 }
 
 // The goods whose average prices the next sale. That's the stock when there last was any, unless a
@@ -149,12 +185,31 @@ pub spec fn units_delivered(moved: Movement) -> Int {
   if moved is :delivery(quantity, _, _) { quantity } else { 0 }
 }
 
+pub spec fn cost_delivered(moved: Movement) -> Money {
+  if moved is :delivery(_, cost, _) { cost } else { 0 }
+}
+
+pub spec fn total_returned(entries: [Entry], reference: Str) -> Int {
+  entries.sum(entry => units_returned(entry.movement, reference))
+}
+
+pub spec fn units_returned(moved: Movement, reference: Str) -> Int {
+  if moved is :supplier_return(quantity, _, number) and number == reference { quantity } else { 0 }
+}
+
 // The movement has this fault. "Too large" is only ruled out where every figure is sure to fit.
 pub spec fn may_refuse(entries: [Entry], moved: Movement, reason: Refusal) -> Bool {
   opaque
   match (reason, moved) {
     (:unknown_delivery, :freight(_, reference)) => count_deliveries(entries, reference) == 0
     (:ambiguous_delivery, :freight(_, reference)) => count_deliveries(entries, reference) > 1
+    (:ambiguous_delivery, :supplier_return(_, _, reference)) =>
+      count_deliveries(entries, reference) > 1
+    (:too_many_returned, :supplier_return(quantity, _, reference)) => find_delivery(
+      entries, reference,
+    ) is some(at)
+      and total_returned(entries[at + 1..], reference) + quantity
+        > units_delivered(entries[at].movement)
     (:too_large, _) => {
       units = total_units(entries) + units_in(moved)
       cents = total_cents(entries) + cents_in(moved)

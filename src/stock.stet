@@ -121,6 +121,20 @@ fn cost_at_average(quantity: Quantity, average: Lot) -> Amount {
 // Takes goods out at the cost of the delivery that the reference names, or at the average if it
 // names none, and returns what they cost.
 pub fn Stock.send_back(edit self, line: Int, quantity: Quantity, reference: Str) -> Amount {
+  claim if fails { identical(self, old self) }
+  claim if succeeds { @value() == old @value() - result }
+  claim if succeeds { @quantity() == old @quantity() - quantity }
+  claim if succeeds {
+    if old @deliveries.get(reference) is some(:one(delivery)) and quantity < old @shelf.quantity {
+      result == min(delivery.cost_of_next_return(quantity), old @shelf.cost)
+    } else {
+      result == lot.share(old @average().cost, quantity, old @average().quantity)
+    }
+  }
+
+  // A return that the shelf covers never leaves anything waiting, or goods worth less than nothing.
+  claim if succeeds and quantity <= old @shelf.quantity { @unsettled.is_empty() and @value() >= 0 }
+
   named = @deliveries.get(reference) else return @remove(line, quantity)
   :one(delivery) = named else fail Refusal.ambiguous_delivery
   if quantity > delivery.quantity - delivery.returned { fail Refusal.too_many_returned }
@@ -142,6 +156,9 @@ pub fn Stock.send_back(edit self, line: Int, quantity: Quantity, reference: Str)
 // It's the running total that's rounded, so that all of a delivery's units cost just its amount.
 fn Delivery.cost_of_next_return(self, quantity: Quantity) -> Amount {
   require quantity <= @quantity - @returned
+
+  claim result
+    == lot.share(@cost, @returned + quantity, @quantity) - lot.share(@cost, @returned, @quantity)
 
   goods = Lot { quantity: @quantity, cost: @cost }
   goods.cost_of(@returned + quantity) - goods.cost_of(@returned)

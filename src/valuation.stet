@@ -70,6 +70,41 @@ pub fn value(entries: [Entry]) -> Valuation {
   Valuation { steps, unsettled: account.stock.unsettled.map(sale => sale) }
 }
 
+// A delivery that's sent straight back for what it cost shows no profit, and leaves the rest worth
+// what it was. That's unless it settled some sales.
+pub proof fn sending_straight_back_changes_nothing(entries: [Entry], at: Int) {
+  require 0 <= at < entries.size - 1, not (value(entries) fails _)
+  require entries[at].movement is :delivery(quantity, cost, reference)
+    and entries[at + 1].movement is :supplier_return(returned, credit, named)
+    and (returned, credit, named) == (quantity, cost, reference)
+    and not reference.is_empty()
+
+  spec steps = value(entries).steps
+  spec before = rules.latest_books(steps[..at])
+  claim if before.quantity >= 0 { steps[at + 1].books == before }
+
+  :delivery(units, amount, number) = entries[at].movement else return
+  if before.quantity < 0 { return }
+  prove rules.follows(entries[..at], steps[..at], entries[at].movement, steps[at])
+  prove rules.follows(entries[..at + 1], steps[..at + 1], entries[at + 1].movement, steps[at + 1])
+  prove lot.share(amount, 0, units) == 0 and lot.share(amount, units, units) == amount
+  prove steps[at].settlements.is_empty()
+  prove steps[at].books.goods_gone == before.goods_gone
+  prove steps[at].books.stock_value == before.stock_value + amount
+  prove steps[at].books.quantity == before.quantity + units
+  prove has_sensible_value(before)
+  prove rules.goes_back_at_own_cost(
+    entries[..at + 1],
+    steps[..at + 1],
+    entries[at + 1].movement,
+    steps[at + 1],
+  )
+  prove rules.is_named(entries[..at + 1][at].movement, number)
+  prove rules.count_deliveries(entries[..at + 1], number) == 1
+  prove rules.count_deliveries(entries[..at], number) == 0
+  prove rules.find_delivery(entries[..at + 1], number) == at
+}
+
 // Values each item's entries, and returns the refusal that names the earliest line.
 pub fn earliest_refusal(items: [List<Entry>]) -> Refused? {
   claim if result is some(earliest) {
@@ -135,6 +170,9 @@ fn Account.post(edit self, entry: Entry, past: ProofOnly<Past>) -> Step {
       @book(spent: 0, gone: cost)
     }
     :supplier_return(quantity, credit, reference) => {
+      prove remembers(@stock, past.entries, reference)
+      prove @stock.deliveries.has(reference)
+        == (rules.count_deliveries(past.entries, reference) > 0)
       cost = @stock.send_back(entry.line, quantity, reference)
       @book(spent: -credit, gone: cost - credit)
     }
@@ -160,7 +198,13 @@ fn Account.post(edit self, entry: Entry, past: ProofOnly<Past>) -> Step {
     still_remembers(old @stock, @stock, past.entries, entry, named)
   }
 
-  Step { books, money_spent: @money_spent, settlements }
+  step = Step { books, money_spent: @money_spent, settlements }
+  prove rules.goes_back_at_own_cost(past.entries, past.steps, entry.movement, step) by {
+    cases entry.movement
+  }
+
+  prove rules.follows(past.entries, past.steps, entry.movement, step) by { cases entry.movement }
+  step
 }
 
 fn Account.book(edit self, spent: Money, gone: Money) {

@@ -42,7 +42,9 @@ spec fn remembers(held: Stock, entries: [Entry], reference: Str) -> Bool {
     some(:one(delivery)) => count == 1
       and rules.find_delivery(entries, reference) is some(at)
       and delivery.quantity == rules.units_delivered(entries[at].movement)
+      and delivery.cost == rules.cost_delivered(entries[at].movement)
       and delivery.received == rules.total_delivered(entries[..at + 1])
+      and delivery.returned == rules.total_returned(entries[at + 1..], reference)
   }
 }
 
@@ -56,17 +58,25 @@ proof fn bounds_grow(units: Int, cents: Int, more_units: Int, more_cents: Int, a
   claim if units + more_units > 0 { cents + more_cents <= bound }
 }
 
-// What's noted about a reference only changes with a delivery that has it.
+// What's noted about a reference only changes with a delivery or a return that has it.
 proof fn still_remembers(before: Stock, after: Stock, entries: [Entry], next: Entry, named: Str) {
   require remembers(before, entries, named)
   require if not rules.is_named(next.movement, named) {
-    after.deliveries.get(named) == before.deliveries.get(named)
+    if before.deliveries.get(named) is some(:one(was)) {
+      after.deliveries.get(named) is some(:one(delivery))
+        and delivery == stock.Delivery { ..was, returned: delivery.returned }
+        and delivery.returned == was.returned + rules.units_returned(next.movement, named)
+    } else {
+      after.deliveries.get(named) == before.deliveries.get(named)
+    }
   } else if before.deliveries.has(named) {
     after.deliveries.get(named) is some(:several)
   } else {
     after.deliveries.get(named) is some(:one(delivery))
       and delivery.quantity == rules.units_delivered(next.movement)
+      and delivery.cost == rules.cost_delivered(next.movement)
       and delivery.received == rules.total_delivered(entries) + delivery.quantity
+      and delivery.returned == 0
   }
 
   claim remembers(after, entries + [next], named)
