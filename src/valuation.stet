@@ -85,22 +85,15 @@ pub proof fn sending_straight_back_changes_nothing(entries: [Entry], at: Int) {
 
   :delivery(units, amount, number) = entries[at].movement else return
   if before.quantity < 0 { return }
+
+  // All of the delivery is shelved.
   prove rules.follows(entries[..at], steps[..at], entries[at].movement, steps[at])
-  prove rules.follows(entries[..at + 1], steps[..at + 1], entries[at + 1].movement, steps[at + 1])
   prove lot.share(amount, 0, units) == 0 and lot.share(amount, units, units) == amount
   prove steps[at].settlements.is_empty()
-  prove steps[at].books.goods_gone == before.goods_gone
   prove steps[at].books.stock_value == before.stock_value + amount
-  prove steps[at].books.quantity == before.quantity + units
-  prove has_sensible_value(before)
-  prove rules.goes_back_at_own_cost(
-    entries[..at + 1],
-    steps[..at + 1],
-    entries[at + 1].movement,
-    steps[at + 1],
-  )
-  prove rules.is_named(entries[..at + 1][at].movement, number)
-  prove rules.count_deliveries(entries[..at + 1], number) == 1
+
+  // The return wasn't refused, so it's this delivery that it names.
+  prove rules.follows(entries[..at + 1], steps[..at + 1], entries[at + 1].movement, steps[at + 1])
   prove rules.count_deliveries(entries[..at], number) == 0
   prove rules.find_delivery(entries[..at + 1], number) == at
 }
