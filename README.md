@@ -45,9 +45,9 @@ It's CSV with a header, from a file or standard input, in the order that the mov
 
 | `kind` | `quantity` | `amount` | `reference` |
 |-|-|-|-|
-| `delivery` | units received | what they cost in all | its number, if a freight bill will name it |
+| `delivery` | units received | what they cost in all | its number, if a freight bill or a return will name it |
 | `sale` | units sold | empty | ignored |
-| `return` | units sent back to the supplier | the supplier's credit in all | ignored |
+| `return` | units sent back to the supplier | the supplier's credit in all | the number of the earlier delivery that they came in, if it's known |
 | `freight` | empty | the bill | the number of an earlier delivery of this item |
 
 Every row also has an `item`, and other columns are ignored, as is `date` without `--months`. Quantities
@@ -68,10 +68,27 @@ output was lost, or 141 if its pipe was closed. A divergence isn't an error.
 - **A sale** costs the average. What the shelf can't cover waits as a provisional sale, at the last
   known average.
 - **A delivery** settles the oldest provisional sales at its own unit cost, and the rest is shelved.
-- **A return** leaves like a sale. Any difference from the credit goes to the goods gone.
+- **A return** costs what its units did in the delivery that it names, or else leaves like a sale. Any
+  difference from the credit goes to the goods gone.
 - **A freight bill** is shared between its delivery's units on the shelf and those that have gone.
 
 NOTES.md has the details, and the owner's decisions on what the brief left open.
+
+## Sending goods back
+Give a return its delivery's number, and it's costed at that delivery's own amount, without freight.
+Take in 100 for 100.00, then 10 for 1,000.00 as D2, and send those 10 back on D2 for 1,000.00. The rest
+are still worth 1.0000 each, and there's no profit. The tables call it "return of 10 for 1,000.00 on D2".
+- For several returns against one delivery, the running total is rounded. If 3 units came for 10.00,
+  sending them back one at a time costs 3.33, 3.34 and 3.33.
+- If a return is for more units than the shelf holds, all of it leaves like a sale, and the excess waits.
+  It's described in the same way, and its units count in the running total.
+- A return never takes more than the shelf is worth, and one that empties the shelf takes all of its
+  value. Either can differ from the delivery's price, since sales leave at the average (see NOTES.md).
+- It's a mistake to send back more units against a delivery than it brought, or to name more than one
+  earlier delivery of the item.
+- A reference that's blank, or names no earlier delivery of the item, is ignored. So a credit note's
+  number does no harm, but a mistyped delivery's isn't reported.
+- For sharing freight, goods still leave oldest first, whichever delivery a return names.
 
 ## Each month's cost
 `--months` adds three tables, before any traces. It needs a `date` column: the day that each row was
@@ -134,9 +151,14 @@ in src/valuation.stet and in src/comparison.stet, and src/rules.stet spells out 
   to the cent. Money spent is the sum of its deliveries and freight, less its credits.
 - An item with no stock and no unsettled sales has no value, and goods on the shelf are never worth
   less than nothing.
-- A sale or a return costs the average, or the last known one if the shelf is empty, to the nearest
-  cent. The goods gone bear the difference between that and a return's credit. The average is of what's
+- A sale costs the average, or the last known one if the shelf is empty, to the nearest cent. So does a
+  return that names no earlier delivery, or is for more than the shelf holds. The average is of what's
   left, so rounding can add up over many small sales (see NOTES.md).
+- Any other return costs its units' part of its delivery's amount, with the running total rounded to the
+  nearest cent. It costs what the shelf is worth instead, if that's less or if it empties the shelf.
+- The goods gone bear the difference between any return's cost and its credit.
+- If a delivery settles no sales, and the item's next movement sends all of it back by its number for what
+  it cost, then the quantity, the stock value and the goods gone are as they were before it.
 - A delivery settles as many waiting units as it can, and nothing is shelved while one waits. Its
   corrections name the oldest provisional sales first, each with its own line, units and provisional
   cost, and only the last may be settled in part. The goods gone change by just those corrections.
@@ -146,9 +168,10 @@ in src/valuation.stet and in src/comparison.stet, and src/rules.stet spells out 
   nearest cent.
 - The stock bears a freight bill's share for its delivery's units that are left, to the nearest cent,
   taking goods to leave oldest first. The goods gone bear the rest.
-- Costing always finishes, and never overflows or panics. It only refuses a freight bill that doesn't
-  name exactly one earlier delivery, or figures that are too large, and it names the line. An item is
-  never too large while its quantities add up to at most 100 million, and its amounts do too.
+- Costing always finishes, and never overflows or panics. It refuses a freight bill that doesn't name
+  exactly one earlier delivery, and a return that names several or takes the units sent back against one
+  past what it brought. Otherwise it only refuses figures that are too large, and it always names the line.
+  An item is never too large while its quantities add up to at most 100 million, and its amounts do too.
 - Nothing that the old routine answers changes the new figures, the corrections or a refusal.
 - The first divergence is the first movement after which the quantity, the stock value or the goods
   gone differ, or Python's answer has stopped. That it only stops at figures that are too large to count
@@ -174,6 +197,8 @@ in src/months.stet, src/ledger.stet and src/corrections.stet.
 - That larger figures than those are accepted until they don't fit in 64 bits (see NOTES.md).
 - Reading the CSV, matching names and references, sorting the rows into items, the messages and the exit
   codes. Names are tried in generated spellings.
+- That a return's reference changes nothing that's printed unless it names an earlier delivery. Generated
+  lists are run with and without such references.
 - The profit overstated, unit costs, totals and the printed tables. Every printed figure is compared
   with a plain version's on generated lists, with the real Python and with made-up answers.
 - Reading dates, finding the months to which costs belong, each month's own figures, and the three tables
