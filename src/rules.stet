@@ -205,11 +205,11 @@ pub spec fn may_refuse(entries: [Entry], moved: Movement, reason: Refusal) -> Bo
     (:ambiguous_delivery, :freight(_, reference)) => count_deliveries(entries, reference) > 1
     (:ambiguous_delivery, :supplier_return(_, _, reference)) =>
       count_deliveries(entries, reference) > 1
-    (:too_many_returned, :supplier_return(quantity, _, reference)) => find_delivery(
-      entries, reference,
-    ) is some(at)
-      and total_returned(entries[at + 1..], reference) + quantity
+    (:too_many_returned, :supplier_return(quantity, _, reference)) => {
+      at = find_delivery(entries, reference) else return false
+      total_returned(entries[at + 1..], reference) + quantity
         > units_delivered(entries[at].movement)
+    }
     (:too_large, _) => {
       units = total_units(entries) + units_in(moved)
       cents = total_cents(entries) + cents_in(moved)
