@@ -154,56 +154,60 @@ in src/valuation.stet and in src/comparison.stet, and src/rules.stet spells out 
 - A sale costs the average, or the last known one if the shelf is empty, to the nearest cent. So does a
   return that names no earlier delivery, or is for more than the shelf holds. The average is of what's
   left, so rounding can add up over many small sales (see NOTES.md).
-- Any other return costs its units' part of its delivery's amount, with the running total rounded to the
-  nearest cent. It costs what the shelf is worth instead, if that's less or if it empties the shelf.
+- A return that names its delivery, and that the shelf can cover, costs what its units did in that
+  delivery, with the running total rounded to the nearest cent. It costs what the shelf is worth instead,
+  if that's less or if it empties the shelf.
 - The goods gone bear the difference between any return's cost and its credit.
-- If a delivery settles no sales, and the item's next movement sends all of it back by its number for what
-  it cost, then the quantity, the stock value and the goods gone are as they were before it.
+- Sending a whole delivery straight back, by its number and for what it cost, leaves the quantity, the
+  stock value and the goods gone as they were before it came. That's unless it settled some sales.
 - A delivery settles as many waiting units as it can, and nothing is shelved while one waits. Its
   corrections name the oldest provisional sales first, each with its own line, units and provisional
   cost, and only the last may be settled in part. The goods gone change by just those corrections.
-- Together, the settled units cost their share of the delivery to the nearest cent. Each correction is
-  less than a cent from what its units cost at the delivery's unit cost, however many there are.
+- Together, the settled units cost their share of the delivery to the nearest cent. Each corrected cost
+  is less than a cent from its units' exact share, however many sales are settled.
 - What's left of a delivery into empty or negative stock is shelved at that delivery's cost, to the
   nearest cent.
 - The stock bears a freight bill's share for its delivery's units that are left, to the nearest cent,
   taking goods to leave oldest first. The goods gone bear the rest.
-- Costing always finishes, and never overflows or panics. It refuses a freight bill that doesn't name
-  exactly one earlier delivery, and a return that names several or takes the units sent back against one
-  past what it brought. Otherwise it only refuses figures that are too large, and it always names the line.
-  An item is never too large while its quantities add up to at most 100 million, and its amounts do too.
+- Costing always finishes, and never overflows or crashes.
+- A freight bill is refused unless it names exactly one earlier delivery. A return is refused if it names
+  several, or if more units would then have gone back against a delivery than it brought.
+- Costing refuses nothing else while an item's quantities add up to at most 100 million, and its amounts
+  do too. Above that, it may also refuse a movement as too large. Every refusal names its line.
 - Nothing that the old routine answers changes the new figures, the corrections or a refusal.
 - The first divergence is the first movement after which the quantity, the stock value or the goods
-  gone differ, or Python's answer has stopped. That it only stops at figures that are too large to count
+  gone differ, or the old routine has no figures. That it only lacks them once they're too large to count
   is just tested.
 - The unsettled sales that the valuation ends with are just those that were oversold and not yet
   corrected, each with the units and the provisional cost that are left.
 
-These hold for the figures behind `--months`, over all items, whenever it gives an answer. The claims are
-in src/months.stet, src/ledger.stet and src/corrections.stet.
+One rule is proved of all the items' figures for `--months`, whenever it gives an answer (src/months.stet).
 - Restating never makes or loses a cent. The months' Goods gone adds up to the new valuation's, and their
   Moved adds up to nothing, however months close.
+
+The rest are proved for one row or one late cost at a time (src/ledger.stet and src/corrections.stet).
+It's only tested that they're applied to every late cost, with the right amount, months, date and closing
+day, and that the tables show the result.
 - A cost is posted to the earliest month, from the one where it belongs, that's open on its row's date.
   Just that amount is moved, from the row's month to that one.
-- Entering a row or posting its cost changes nothing that's kept for a month that had closed by its date.
-  That the printed line then stays the same is only tested.
-- Given how many of a delivery's units left in each month, a freight cost is shared between those months
-  with nothing lost, no negative share, and each running total right to the nearest cent. Finding those
-  units is only tested.
+- Neither a row nor its late costs change the figures of a month that had closed by the row's date.
+- A freight bill's cost of goods gone is shared between months by the units that left in each. Nothing is
+  lost, no share is negative, and each running total is right to the nearest cent.
 
 ## What's only tested
 - That a refusal names the list's earliest mistake. It's tried on generated lists with mistakes of many
   kinds. Only the choice of the earliest line among the items' own refusals is proved.
-- That larger figures than those are accepted until they don't fit in 64 bits (see NOTES.md).
+- That an item above 100 million is accepted until its figures don't fit in 64 bits (see NOTES.md).
 - Reading the CSV, matching names and references, sorting the rows into items, the messages and the exit
   codes. Names are tried in generated spellings.
 - That a return's reference changes nothing that's printed unless it names an earlier delivery. Generated
   lists are run with and without such references.
 - The profit overstated, unit costs, totals and the printed tables. Every printed figure is compared
   with a plain version's on generated lists, with the real Python and with made-up answers.
-- Reading dates, finding the months to which costs belong, each month's own figures, and the three tables
-  of `--months`. Every figure in them is compared with a plain version's on generated lists. Each closed
-  month's line is also compared with the one that's printed without the rows dated after its closing.
+- Reading dates, finding the month in which each unit left and the costs that belong there, each month's
+  own figures, and the three tables of `--months`. Every figure in them is compared with a plain version's
+  on generated lists. Each closed month's line is also compared with the one that's printed without the
+  rows dated after its closing.
 - The Python, of which nothing is proved. It's compared with a model on generated movements. Its answer
   is checked on every call: if Python crashes, or the answer has the wrong type or is too long, the
   command stops with exit code 101 and no tables.
