@@ -829,3 +829,16 @@ test "a return past its delivery's units, or on several deliveries, is refused" 
     }
   })
 }
+
+test "a return is refused if the reference column has another heading" with scenarios {
+  list = """
+    item,kind,quantity,amount,ref
+    rice,delivery,100,100.00,D1
+    rice,delivery,10,1000.00,D2
+    rice,return,10,1000.00,D2
+    """
+  with_tool(() => {
+    expect run_command("", input: list)
+      == refused("a return needs a reference column, though its cell may be blank, on line 4")
+  })
+}
