@@ -842,3 +842,32 @@ test "a return is refused if the reference column has another heading" with scen
       == refused("a return needs a reference column, though its cell may be blank, on line 4")
   })
 }
+
+table Heading | text: Str {
+  short       | "ref"
+  plural      | "references"
+  invisible   | "reference\u{200b}"
+  unrelated   | "note"
+  untitled    | ""
+}
+
+test "without its reference column, a list keeps its figures or is refused where it needs one" (
+  events: [Event; 4],
+  heading: Heading,
+) with scenarios {
+  (list, _) = mixed_list([copy events[..]])
+  needs_one = movements_of(events).find_where(moved => moved is not :delivery(..) | :sale(_))
+  renamed = list.replace("reference", heading.text)
+  left_out = list.lines().map(line => "{line.cut_last(',').0}\n").join("")
+  with_tool(() => {
+    for without in [renamed, left_out] {
+      ran = run_command("--trace", input: without)
+      if needs_one is some(at) {
+        expect ran.exit_code == 1 and ran.stdout == "" and ran.stderr.contains("reference")
+        expect line_named(ran.stderr) == at + 2
+      } else {
+        expect ran.exit_code == 0 and ran == run_command("--trace", input: list)
+      }
+    }
+  })
+}
