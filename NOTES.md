@@ -73,7 +73,7 @@ These answers were chosen here, and the owner may want others.
 - Each share of a cost is rounded to the nearest cent, with halves going up, and the last units take
   what's left. Unit costs are only rounded for printing.
 - Items are listed in the order that they first appear. Column names may be in any case, with spaces
-  around them, and the reference column may be left out. A row of blank cells is skipped.
+  around them. A row of blank cells is skipped.
 - Accents are matched by Unicode's canonical equivalence, and the invisible characters are its default
   ignorable ones. A zero-width space is invisible, so it doesn't separate two words.
 - A freight bill's or a return's reference is printed as its delivery wrote it, less the spaces around it.

@@ -54,6 +54,9 @@ Every row also has an `item`, and other columns are ignored, as is `date` withou
 are whole, and amounts are in whole cents. An amount with exactly three digits after the point is
 refused, since 1.500 could mean 1500 or 1.50. Longer padding, such as 12.5000, is accepted.
 
+Only a list of deliveries and sales may leave out the `reference` column. Without it, a return is a
+mistake on its line, though its cell may be blank. Headings aren't guessed at, so `ref` doesn't count.
+
 Two item names, or two references, are the same if they differ only in how an accent is encoded, in
 invisible characters, or in the kind or number of spaces between or around their words. One with nothing
 but spaces and invisible characters is blank. An item is printed as it was first written, less the spaces

@@ -56,7 +56,22 @@ fn for_each_row<E>(list: [u8], is_dated: Bool, handle: fn(Int, Row, Date?) fails
       }
     }
 
-    handle(reader.line, reader.decode<Row>(options), date_in(reader))
+    row = reader.decode<Row>(options)
+    if possible_misreading(row, reader) is some(message) {
+      fail BadLine { line: reader.line, message }
+    }
+
+    handle(reader.line, row, date_in(reader))
+  }
+}
+
+// Says why a row that can be read may not mean what it seems to.
+fn possible_misreading(row: Row, reader: csv.Reader) -> Text? {
+  match row.kind {
+    // Its delivery's number may be under another heading.
+    :supplier_return if reader.get("reference") is none =>
+      "a return needs a reference column, though its cell may be blank"
+    else => none
   }
 }
 
