@@ -871,3 +871,55 @@ test "without its reference column, a list keeps its figures or is refused where
     }
   })
 }
+
+const open_quote =
+  "a quote may have been left open, since the row has a line break and commas for another row"
+
+test "ditto marks are refused at the first row that has one" with scenarios {
+  notes_last = """
+    item,kind,quantity,amount,reference,note
+    rice,delivery,10,20.00,D1,Corner shop
+    rice,sale,1,,,"
+    rice,sale,2,,,"
+    rice,sale,3,,,
+    """
+  notes_first = """
+    note,item,kind,quantity,amount
+    Shop,rice,delivery,10,20.00
+    Shop,rice,sale,1,
+    ",rice,sale,1,
+    Cafe,rice,sale,2,
+    ",rice,sale,3,
+    """
+  with_tool(() => {
+    expect run_command("", input: notes_last) == refused("{open_quote}, on line 3")
+    expect run_command("", input: notes_first) == refused("{open_quote}, on line 4")
+  })
+}
+
+// What's printed for 10 rice at 20.00, a sale of 15, and 10 more at 30.00 on that line.
+fn settled_on(line: Int) -> CommandResult {
+  expected = """
+    Item   Routine  Quantity  Unit cost  Stock value  Goods gone  Money spent
+    rice   old             5     4.0000        20.00       30.00
+           new             5     3.0000        15.00       35.00        50.00
+    Total  old                                 20.00       30.00
+           new                                 15.00       35.00        50.00
+
+    Item   First divergence                  Profit overstated then  At the end
+    rice   line {line}: delivery of 10 for 30.00                    5.00        5.00
+    Total                                                                  5.00
+    """
+  CommandResult { stdout: "{expected}\n" }
+}
+
+test "a note may have several lines, or many commas" with scenarios {
+  list = """
+    item,kind,quantity,amount,note
+    rice,delivery,10,20.00,"Unit 4, Mill Lane,
+    back door, ring twice"
+    rice,sale,15,,"a, b, c, d, e, f"
+    rice,delivery,10,30.00,
+    """
+  with_tool(() => { expect run_command("", input: list) == settled_on(5) })
+}
