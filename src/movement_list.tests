@@ -344,3 +344,68 @@ test "a dated list has one date column, and may have blank rows" {
 
   expect read("date,{header},,,,,\n", is_dated: true).is_empty()
 }
+
+// Each row has a ditto mark in any of the four columns that take text, or in none.
+test "a list with ditto marks is refused, or has all of its movements" (seed: u64, gap: Bool) {
+  var rng = random.new(seed)
+  var columns: List<Str> = ["item", "reference", "date", "note", "kind", "quantity", "amount"]
+  rng.shuffle(edit columns)
+  for upper in 0..16 {
+    for lower in 0..16 {
+      marks: List<Int> = if gap { [upper, 0, lower] } else { [upper, lower] }
+      list = "{columns.join(",")}\n" + marks.map(mark => ditto_row(columns, mark)).join("")
+      items = read(list) catch _ {
+        expect upper + lower > 0
+        continue
+      }
+
+      expect items.values().sum(entries => entries.size) == marks.size
+    }
+  }
+}
+
+// Writes a sale, with a ditto mark in each column of text whose bit is set.
+fn ditto_row(columns: [Str], marks: Int) -> Text {
+  cells = columns.map(column => match column {
+    "kind" => "sale"
+    "quantity" => "1"
+    "amount" => ""
+    "item" if marks & 1 != 0 => "\""
+    "reference" if marks & 2 != 0 => "\""
+    "date" if marks & 4 != 0 => "\""
+    "note" if marks & 8 != 0 => "\""
+    else => "x"
+  })
+
+  "{cells.join(",")}\n"
+}
+
+type Few = Int where 0 <= it <= 9
+
+table Break | text: Str {
+  unbroken  | " "
+  lf        | "\n"
+  cr_lf     | "\r\n"
+  cr        | "\r"
+}
+
+// The cell is tried as the item, the reference, a note and the notes' heading.
+test "a cell is refused just if it has a line break and a whole row's commas" (
+  commas: (Few, Few),
+  between: Break,
+  more_columns: Few,
+) {
+  text = "\"a{",".repeat(commas.0)}{between.text}{",".repeat(commas.1)}b\""
+  rest = ",".repeat(more_columns)
+  for place in 0..4 {
+    cells = List.filled_by(4, at => if at == place { copy text } else { "x" })
+    list = "item,kind,quantity,amount,reference,{cells[0]}{rest}\n"
+      + "{cells[1]},sale,1,,{cells[2]},{cells[3]}{rest}\n"
+    if between is :unbroken or commas.0 + commas.1 < 5 + more_columns {
+      expect read(list).values().map(entries => entries[0].movement) == [:sale(1)]
+    } else {
+      expect outcome(list)[0].starts_with("a quote may have been left open")
+      expect read(list) fails BadLine(bad) and bad.line == if place == 0 { 1 } else { 2 }
+    }
+  }
+}
