@@ -3,6 +3,9 @@
 ## Open questions
 These answers were chosen here, and the owner may want others.
 
+- **Is a name, a reference or a date refused for a line break and a whole row's commas?** Yes, as a cell
+  in any column is. Rules 7, 11 and 12 would have it accepted, but ditto marks in those columns would then
+  break rule 13. So those three only cover cells that aren't refused as an open quote.
 - **What does a return cost if its delivery's price would break rule 2 or 4?** What the shelf is worth.
   Sales leave at the average, so the shelf may no longer hold that delivery's cost. The goods gone bear
   the difference from the credit, and a later return doesn't make it up.
@@ -32,6 +35,7 @@ These answers were chosen here, and the owner may want others.
 11. Without `--months`, dates never change a figure, or whether the list is accepted.
 12. A return's reference changes nothing that's printed, or whether the list is accepted, unless it names
     an earlier delivery of its item.
+13. No movement is ever lost inside another row's cell.
 
 ## Decided by the owner
 - **The old routine** is legacy/valuation.py. None was given, so it was written from the brief: one
@@ -74,6 +78,7 @@ These answers were chosen here, and the owner may want others.
   what's left. Unit costs are only rounded for printing.
 - Items are listed in the order that they first appear. Column names may be in any case, with spaces
   around them. A row of blank cells is skipped.
+- In a quoted cell, a CR on its own counts as a line break, though not in line numbers.
 - Accents are matched by Unicode's canonical equivalence, and the invisible characters are its default
   ignorable ones. A zero-width space is invisible, so it doesn't separate two words.
 - A freight bill's or a return's reference is printed as its delivery wrote it, less the spaces around it.

@@ -63,6 +63,11 @@ but spaces and invisible characters is blank. An item is printed as it was first
 around it. Everything else tells names apart, however alike they look: rice and Rice, cafe and café, m2
 and m², or a Latin and a Cyrillic a.
 
+CSV takes two stray quotes, such as ditto marks, for the ends of one cell, which would hide the rows
+between them. So any cell, even a heading, is refused if it has both a line break and enough commas for a
+whole row: one fewer than the header has cells. The message names the row's first line. A real note with
+a line break and that many commas is refused too, so take out one or the other.
+
 A list with mistakes is refused at the earliest line that has one, so it can be mended from the top.
 The exit code is 1 for a mistake in the list, 2 for a wrong option or a file that can't be read, and 3 if
 output was lost, or 141 if its pipe was closed. A divergence isn't an error.

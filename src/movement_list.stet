@@ -48,6 +48,7 @@ fn for_each_row<E>(list: [u8], is_dated: Bool, handle: fn(Int, Row, Date?) fails
 
   while next_row(edit reader, not_utf8_line) {
     if is_blank_row(reader) { continue }
+    refuse_hidden_row(reader, reader.names.size)
     if reader.get("amount") is some(amount) and has_three_places(amount) {
       fail csv.RecordError {
         column: "amount",
@@ -91,6 +92,7 @@ fn date_in(reader: csv.Reader) -> Date? {
 fn next_row(edit reader: csv.Reader, not_utf8_line: Int?) -> Bool {
   has_row = reader.next() catch e {
     if not_utf8_line == reader.line { fail not_utf8(reader.line) }
+    if e.kind is :wrong_cell_count { refuse_hidden_row(reader, reader.names.size) }
     fail csv.ParseError { ..e, line: reader.line }
   }
 
@@ -101,6 +103,20 @@ fn next_row(edit reader: csv.Reader, not_utf8_line: Int?) -> Bool {
 fn not_utf8(line: Int) -> BadLine { BadLine { line, message: "the list isn't UTF-8 text" } }
 
 fn last_line(reader: csv.Reader) -> Int { reader.line + reader.row.sum(cell => cell.count("\n")) }
+
+// CSV takes two stray quotes, such as ditto marks, for the ends of one cell. The rows between them
+// would be lost in it.
+fn refuse_hidden_row(reader: csv.Reader, columns: Int) {
+  if reader.row.any(cell => has_line_break(cell) and cell.count(",") >= columns - 1) {
+    fail BadLine {
+      line: reader.line,
+      message: "a quote may have been left open, since the row has a line break and commas for "
+        + "another row",
+    }
+  }
+}
+
+fn has_line_break(cell: Str) -> Bool { cell.has('\n') or cell.has('\r') }
 
 // Some suppliers mark thousands with a point, so their 1.500 is fifteen hundred.
 fn has_three_places(amount: Str) -> Bool {
@@ -128,6 +144,7 @@ fn column_name(heading: Str) -> Text { unicode.trim(heading).lower_ascii() }
 fn with_other_columns_numbered(text: Str, used: [Text], not_utf8_line: Int?) -> Text {
   var header = csv.reader(text, ','), changes = List<csv.Change>()
   _ = next_row(edit header, not_utf8_line)
+  refuse_hidden_row(header, header.row.size)
   for at, heading in header.row {
     if not used.has(column_name(heading)) {
       changes.push(:set(header.row_number, at, "{at} {heading}"))
