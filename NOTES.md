@@ -3,6 +3,9 @@
 ## Open questions
 These answers were chosen here, and the owner may want others.
 
+- **Is a row refused if it hides a movement, though no one cell has a whole row's commas?** Yes, for rule
+  13, although other cells of several lines are read as written. It takes four ditto marks or more, as
+  in `rice,sale,1,,,",urgent` above `rice,sale,2,,",","`. README.md says how such a row is recognized.
 - **Is a name, a reference or a date refused for a line break and a whole row's commas?** Yes, as a cell
   in any column is. Rules 7, 11 and 12 would have it accepted, but ditto marks in those columns would then
   break rule 13. So those three only cover cells that aren't refused as an open quote.

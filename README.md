@@ -65,8 +65,11 @@ and m², or a Latin and a Cyrillic a.
 
 CSV takes two stray quotes, such as ditto marks, for the ends of one cell, which would hide the rows
 between them. So any cell, even a heading, is refused if it has both a line break and enough commas for a
-whole row: one fewer than the header has cells. The message names the row's first line. A real note with
-a line break and that many commas is refused too, so take out one or the other.
+whole row: one fewer than the header has cells. The message names the row's first line.
+- A real note with a line break and that many commas is refused too, so take out one or the other.
+- More quotes can share those commas between cells. So a row is also refused if two of its lines each
+  have that many commas, and a word such as `sale` or `kind` standing alone between them.
+- A hidden line that has too few cells for the header may still pass for part of a note.
 
 A list with mistakes is refused at the earliest line that has one, so it can be mended from the top.
 The exit code is 1 for a mistake in the list, 2 for a wrong option or a file that can't be read, and 3 if

@@ -107,13 +107,29 @@ fn last_line(reader: csv.Reader) -> Int { reader.line + reader.row.sum(cell => c
 // CSV takes two stray quotes, such as ditto marks, for the ends of one cell. The rows between them
 // would be lost in it.
 fn refuse_hidden_row(reader: csv.Reader, columns: Int) {
-  if reader.row.any(cell => has_line_break(cell) and cell.count(",") >= columns - 1) {
+  if has_hidden_row(reader.row, columns - 1) {
     fail BadLine {
       line: reader.line,
       message: "a quote may have been left open, since the row has a line break and commas for "
         + "another row",
     }
   }
+}
+
+fn has_hidden_row(cells: [Text], row_commas: Int) -> Bool {
+  if not cells.any(cell => has_line_break(cell)) { return false }
+  if cells.any(cell => has_line_break(cell) and cell.count(",") >= row_commas) { return true }
+
+  // More than two stray quotes can share the hidden row's commas between several cells.
+  lines = cells.join(",").replace("\r", "\n")
+  lines.split('\n').filter(line => line.count(",") >= row_commas and names_a_kind(line)).size > 1
+}
+
+// Every movement's line does, and so does the header's.
+fn names_a_kind(line: Str) -> Bool {
+  line.split(',').any(cell => {
+    column_name(cell) is "kind" | "delivery" | "sale" | "return" | "freight"
+  })
 }
 
 fn has_line_break(cell: Str) -> Bool { cell.has('\n') or cell.has('\r') }

@@ -409,3 +409,25 @@ test "a cell is refused just if it has a line break and a whole row's commas" (
     }
   }
 }
+
+test "ditto marks that share a hidden row's commas between two cells are refused" {
+  list = """
+    item,kind,quantity,amount,reference,customer,note
+    rice,sale,1,,,",urgent
+    rice,sale,2,,",","
+    """
+  expect read(list) fails BadLine(bad) and bad.line == 2 and bad.message.contains("left open")
+
+  in_header = "item,kind,quantity,amount,a,\",c\nrice,sale,2,,\",\",\""
+  expect read(in_header) fails BadLine(bad) and bad.line == 1 and bad.message.contains("left open")
+}
+
+test "two notes may have a row's commas between them, if they hide no movement" {
+  notes = each(`"a,b,|c,d,e","f,g,h"`, `"a,b,c,|delivery","d,e,f"`).replace("|", "\n")
+  expect read("item,kind,quantity,amount,note,note\nrice,sale,1,,{notes}").values()
+    == [[Entry { line: 2, movement: :sale(1) }]]
+}
+
+test "dittos in different columns are reported as an open quote, and not as a short row" {
+  expect outcome("{header}rice,sale,\",,\nrice,sale,1,,\"")[0].contains("left open")
+}
