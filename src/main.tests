@@ -923,3 +923,37 @@ test "a note may have several lines, or many commas" with scenarios {
     """
   with_tool(() => { expect run_command("", input: list) == settled_on(5) })
 }
+
+test "a delivery with a comma in a number is refused" with scenarios {
+  message = "a number may have a comma in it, since the reference looks like money"
+    + " (if the row is right, write its amount with cents)"
+  with_tool(() => {
+    expect run_command("", input: header + "rice,delivery,5,10.00,D1\nrice,delivery,10,1,000.00\n")
+      == refused("{message}, on line 3")
+    expect run_command("", input: header + "rice,delivery,1,000,20.00\n")
+      == refused("{message}, on line 2")
+  })
+}
+
+test "a reference may be a number, or look like money beside cents or on a return" with scenarios {
+  list = header + """
+    rice,delivery,10,20.00,2026.01
+    rice,delivery,10,40,1001
+    rice,delivery,10,30,2026.1
+    rice,return,2,6,12.50
+    """
+  expected = """
+    Item   Routine  Quantity  Unit cost  Stock value  Goods gone  Money spent
+    rice   old            28     3.0000        84.00        0.00
+           new            28     3.0000        84.00        0.00        84.00
+    Total  old                                 84.00        0.00
+           new                                 84.00        0.00        84.00
+
+    Item   First divergence  Profit overstated then  At the end
+    rice   none
+    Total                                                  0.00
+    """
+  with_tool(() => {
+    expect run_command("", input: list) == CommandResult { stdout: "{expected}\n" }
+  })
+}
