@@ -431,3 +431,55 @@ test "two notes may have a row's commas between them, if they hide no movement" 
 test "dittos in different columns are reported as an open quote, and not as a short row" {
   expect outcome("{header}rice,sale,\",,\nrice,sale,1,,\"")[0].contains("left open")
 }
+
+type Thousands = Int where 0 <= it <= 2_000
+type Ones = Int where 1 <= it <= 999
+
+test "a delivery that's written with commas and cents is refused, or read as it was meant" (
+  quantity: (Thousands, Ones),
+  amount: (Thousands, Ones),
+  fraction: Fraction,
+) {
+  for units in [quantity.1, quantity.0 * 1000 + quantity.1] {
+    for whole in [amount.1, amount.0 * 1000 + amount.1] {
+      for ending in ["", ",", ",D1"] {
+        row = "rice,delivery,{units.with_commas()},{whole.with_commas()}.{fraction.zero_pad(2)}"
+        items = read(header + row + ending) catch _ { continue }
+        expect items.values()[0][0].movement is :delivery(count, cost, _)
+          and count == units
+          and cost.units == whole * 100 + fraction
+      }
+    }
+  }
+}
+
+table Number   | text: Str  | is_money: Bool {
+  money        | "20.00"    | true
+  zeros        | "000.00"   | true
+  one_digit    | "5.25"     | true
+  whole        | "1001"     | false
+  one_place    | "2026.1"   | false
+  three_places | "2026.001" | false
+  no_whole     | ".50"      | false
+  signed       | "-1.50"    | false
+  lettered     | "D1.50"    | false
+  letter_last  | "1.5a"     | false
+  two_points   | "1.2.50"   | false
+  spaced       | "1 000.00" | false
+}
+
+test "only a delivery with no point is refused for a reference that's money, however it's spelled" (
+  row: Priced,
+  number: Number,
+  seed: u64,
+) {
+  var rng = random.new(seed)
+  for amount in ["7", " 007 ", "7.", "7.0", "7.00"] {
+    list = header + "rice,{row.cells},{amount},{cell(respelled(number.text, edit rng), edit rng)}"
+    if row is :delivery and number.is_money and not amount.has('.') {
+      expect read(list) fails BadLine(bad) and bad.line == 2 and bad.message.contains("comma")
+    } else {
+      expect read(list).size == 1
+    }
+  }
+}
