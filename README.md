@@ -54,6 +54,12 @@ Every row also has an `item`, and other columns are ignored, as is `date` withou
 are whole, and amounts are in whole cents. An amount with exactly three digits after the point is
 refused, since 1.500 could mean 1500 or 1.50. Longer padding, such as 12.5000, is accepted.
 
+A comma in a number splits it between two cells. So a delivery is refused if its amount has no point and
+its reference looks like money: digits, a point and two more digits, not counting spaces around them or
+invisible characters. That catches `rice,delivery,10,1,000.00` and `rice,delivery,1,000,20.00`. If such a
+row is right, write its amount with cents. A comma can still go unnoticed in a return's credit, in an
+amount with no point, such as `12,50` or `1,000`, or where the column after `amount` isn't `reference`.
+
 Only a list of deliveries and sales may leave out the `reference` column. Without it, a return is a
 mistake on its line, though its cell may be blank. Headings aren't guessed at, so `ref` doesn't count.
 

@@ -72,6 +72,10 @@ fn possible_misreading(row: Row, reader: csv.Reader) -> Text? {
     // Its delivery's number may be under another heading.
     :supplier_return if reader.get("reference") is none =>
       "a return needs a reference column, though its cell may be blank"
+    // A comma in the quantity or the amount pushes the amount's cents into the reference.
+    :delivery if has_whole_amount(reader) and looks_like_money(row.reference) =>
+      "a number may have a comma in it, since the reference looks like money"
+        + " (if the row is right, write its amount with cents)"
     else => none
   }
 }
@@ -139,6 +143,16 @@ fn has_three_places(amount: Str) -> Bool {
   (signed, some(places)) = amount.trim().cut('.') else return false
   whole = signed.strip_prefix("-") else signed.trim_prefix("+")
   places.size == 3 and is_digits(places) and is_digits(whole)
+}
+
+fn has_whole_amount(reader: csv.Reader) -> Bool {
+  reader.get("amount") is some(amount) and not amount.is_blank() and not amount.has('.')
+}
+
+fn looks_like_money(reference: Str) -> Bool {
+  matched = names.key(reference)
+  (whole, some(places)) = matched.cut('.') else return false
+  not whole.is_empty() and is_digits(whole) and places.size == 2 and is_digits(places)
 }
 
 fn is_digits(text: Str) -> Bool { text.bytes.all(byte => byte.is_digit()) }

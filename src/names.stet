@@ -24,8 +24,9 @@ pub fn Spellings.find(self, name: Str) -> Text? {
   @first_by_key.get(key(name))
 }
 
-// Invisible characters go first, since one can split a run of spaces, or a letter from its accent.
-fn key(name: Str) -> Text {
+// Returns the name as it's matched. Invisible characters go first, since one can split a run of
+// spaces, or a letter from its accent.
+pub fn key(name: Str) -> Text {
   var visible = ""
   for char in name.chars {
     if not unicode.is_default_ignorable(char) { visible.push_char(char) }
