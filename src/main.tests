@@ -957,3 +957,22 @@ test "a reference may be a number, or look like money beside cents or on a retur
     expect run_command("", input: list) == CommandResult { stdout: "{expected}\n" }
   })
 }
+
+test "blank rows above the header are skipped, and count in line numbers" with scenarios {
+  rows = "rice,delivery,10,20.00,D1\nrice,sale,15,,\nrice,delivery,10,30.00,D2\n"
+  with_tool(() => {
+    expect run_command("", input: ",,,,\n{header}{rows}") == settled_on(5)
+    expect run_command("", input: ",,,,\n  \n, ,\n{header}{rows}") == settled_on(7)
+  })
+}
+
+test "a list of nothing but blank rows is refused" with scenarios {
+  with_tool(() => {
+    for list in [",,,,", ",,,,\n  \n, ,\n", "\n\n", "\"\n\"\n"] {
+      expect run_command("", input: list).exit_code == 1
+    }
+
+    expect run_command("", input: ",,,,\n  \n")
+      == refused("the header has no item column, on line 1")
+  })
+}
