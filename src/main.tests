@@ -976,3 +976,55 @@ test "a list of nothing but blank rows is refused" with scenarios {
       == refused("the header has no item column, on line 1")
   })
 }
+
+table BlankCell | text: Str {
+  empty         | ""
+  spaces        | " \t"
+  other_spaces  | "\u{a0}\u{3000}"
+  invisible     | "\u{200b}\u{ad}"
+  quoted        | "\"\""
+  two_lines     | "\" \n\""
+}
+
+// The header may be sound, or have a mistake of its own.
+table Top   | start: Str {
+  sound     | "item,"
+  two_lines | "\"item\n\","
+  misspelt  | "iten,"
+  repeated  | "item,item,"
+  unclosed  | "\"item,"
+  stray     | "it\"em,"
+  latin     | "item?,"
+}
+
+// Returns all that's read from a list, and any mistake, with `shift` added to each line number.
+fn reading_of(list: [u8], shift: Int) -> (List<(Text, List<Entry>)>, Text) {
+  var items = Map<Text, List<Entry>>(), mistake = ""
+  movement_list.read_into(edit items, list) catch e {
+    mistake = match e {
+      csv.ParseError(bad) => "{bad.kind} {bad.line + shift}"
+      csv.RecordError(bad) => "{bad.column} {bad.message} {bad.line + shift}"
+      movement_list.BadLine(bad) => "{bad.message} {bad.line + shift}"
+    }
+  }
+
+  shifted = items.map((name, entries) => {
+    (copy name, entries.map(entry => Entry { ..entry, line: entry.line + shift }))
+  })
+
+  (shifted, mistake)
+}
+
+test "blank rows above the header change nothing but line numbers" (
+  blanks: List<List<BlankCell>>,
+  drawn: Top,
+  rows: List<(Item, Written)>,
+) {
+  for top in [Top.sound, drawn] {
+    list = concat([top.start.bytes.replace("?", [0xe9]), list_of(rows)["item,".size..]])
+    for (mark, ending) in [("", "\n"), ("\u{feff}", "\r\n")] {
+      above = blanks.map(cells => cells.map(cell => cell.text).join(",") + ending).join("")
+      expect reading_of(concat([mark, above, list]), 0) == reading_of(list, above.count("\n"))
+    }
+  }
+}
