@@ -39,6 +39,7 @@ These answers were chosen here, and the owner may want others.
 12. A return's reference changes nothing that's printed, or whether the list is accepted, unless it names
     an earlier delivery of its item.
 13. No movement is ever lost inside another row's cell.
+14. Blank rows above the header change nothing but line numbers.
 
 ## Decided by the owner
 - **The old routine** is legacy/valuation.py. None was given, so it was written from the brief: one
@@ -80,7 +81,8 @@ These answers were chosen here, and the owner may want others.
 - Each share of a cost is rounded to the nearest cent, with halves going up, and the last units take
   what's left. Unit costs are only rounded for printing.
 - Items are listed in the order that they first appear. Column names may be in any case, with spaces
-  around them. A row of blank cells is skipped.
+  around them. Below the header, a row of blank cells is skipped if it has as many as the header. Above
+  it, a cell is blank if it has only spaces and invisible characters.
 - In a quoted cell, a CR on its own counts as a line break, though not in line numbers.
 - Accents are matched by Unicode's canonical equivalence, and the invisible characters are its default
   ignorable ones. A zero-width space is invisible, so it doesn't separate two words.

@@ -42,6 +42,8 @@ A star marks the first divergence.
 
 ## The list of movements
 It's CSV with a header, from a file or standard input, in the order that the movements were entered.
+Above the header, rows of blank cells and lines of spaces are skipped, though they count in line numbers.
+A list with nothing else in it is refused.
 
 | `kind` | `quantity` | `amount` | `reference` |
 |-|-|-|-|

@@ -416,7 +416,7 @@ test "however a list is damaged, the lines above its refusal are accepted on the
     if ran.exit_code == 0 { return }
     line = line_named(ran.stderr) else panic("no line is named by {ran.stderr}")
     above = list.split('\n').list().first_items(line - 1).flat_map(row => concat([row, "\n"]))
-    if above.trim().is_empty() { return }  // The mistake is in the header.
+    if above.all(byte => byte is ',' | '"' | '\r' | '\n') { return }  // The header has the mistake.
     expect run_command("", input: above).stderr == ""
   })
 }
@@ -969,11 +969,8 @@ test "blank rows above the header are skipped, and count in line numbers" with s
 test "a list of nothing but blank rows is refused" with scenarios {
   with_tool(() => {
     for list in [",,,,", ",,,,\n  \n, ,\n", "\n\n", "\"\n\"\n"] {
-      expect run_command("", input: list).exit_code == 1
+      expect run_command("", input: list) == refused("the header has no item column, on line 1")
     }
-
-    expect run_command("", input: ",,,,\n  \n")
-      == refused("the header has no item column, on line 1")
   })
 }
 

@@ -37,7 +37,12 @@ fn for_each_row<E>(list: [u8], is_dated: Bool, handle: fn(Int, Row, Date?) fails
   if is_dated { used.push("date") }
   options = csv.RecordOptions { allow_missing: ["reference"], trim_cells: true }
   not_utf8_line = list.find_invalid_utf8().map(at => 1 + list[..at].count(byte => byte == '\n'))
-  numbered = with_other_columns_numbered(list.utf8_lossy(), used, not_utf8_line)
+  numbered = with_other_columns_numbered(
+    with_top_rows_emptied(list.utf8_lossy(), not_utf8_line),
+    used,
+    not_utf8_line,
+  )
+
   var reader = csv.named_reader(numbered, ',')
   reader.rename_columns(heading => column_name(heading))
   for column in used {
@@ -168,6 +173,18 @@ fn is_blank_row(reader: csv.Reader) -> Bool {
 }
 
 fn column_name(heading: Str) -> Text { unicode.trim(heading).lower_ascii() }
+
+// Turns the blank rows above the header into empty lines, which the reader counts and skips.
+fn with_top_rows_emptied(text: Str, not_utf8_line: Int?) -> Text {
+  var reader = csv.reader(text, ',')
+  while next_row(edit reader, not_utf8_line) {
+    if reader.row.all(cell => names.is_blank(cell)) { continue }
+    lines_above = reader.line - 1
+    return "\n".repeat(lines_above) + after_lines(text, lines_above)
+  }
+
+  ""
+}
 
 // The reader refuses any repeated heading, so this makes those of the ignored columns distinct.
 // They keep their text, since it may have line breaks that the later lines' numbers count.
