@@ -6,19 +6,10 @@ These answers were chosen here, and the owner may want others.
 - **Is a row refused if it hides a movement, though no one cell has a whole row's commas?** Yes, for rule
   13, although other cells of several lines are read as written. It takes four ditto marks or more, as
   in `rice,sale,1,,,",urgent` above `rice,sale,2,,",","`. README.md says how such a row is recognized.
+  Two real notes on one row could be mistaken for it, if they have many commas and a word such as `sale`.
 - **Is a name, a reference or a date refused for a line break and a whole row's commas?** Yes, as a cell
   in any column is. Rules 7, 11 and 12 would have it accepted, but ditto marks in those columns would then
   break rule 13. So those three only cover cells that aren't refused as an open quote.
-- **What does a return cost if its delivery's price would break rule 2 or 4?** What the shelf is worth.
-  Sales leave at the average, so the shelf may no longer hold that delivery's cost. The goods gone bear
-  the difference from the credit, and a later return doesn't make it up.
-  - A return that empties the shelf takes all of its value. Buy 10 for 10.00 and 10 for 30.00, sell 10,
-    and send back either delivery: it costs 20.00, or an empty shelf would be worth 10.00 or -10.00.
-  - No other return takes more than the shelf is worth. Buy 100 for 100.00 and 10 for 1,000.00, sell 50,
-    and send the 10 back: they cost 600.00, and the 50 that are left are worth 0.00, and not -400.00.
-- **May a return leave the rest worth more than any price that was paid?** Yes, since no rule forbids it.
-  Buy 10 for 10.00 and 10 for 1,000.00, sell 10, and send back 9 of the first delivery: they cost 9.00,
-  and the last unit is worth 496.00.
 
 ## Rules that must always hold
 1. Money spent equals stock value plus the cost of goods gone, to the cent, after every movement.
@@ -54,25 +45,41 @@ These answers were chosen here, and the owner may want others.
 - **Any other return leaves at the average,** since its reference may be a credit note's number. That can
   show a profit: buy 10 for 10.00 and 10 for 90.00, send the second lot back for 90.00 without naming
   it, and the goods gone are -40.00.
+- **A return costs what the shelf is worth if its delivery's price would break rule 2 or 4.**
+  Sales leave at the average, so the shelf may no longer hold that delivery's cost. The goods gone bear
+  the difference from the credit, and a later return doesn't make it up.
+  - A return that empties the shelf takes all of its value. Buy 10 for 10.00 and 10 for 30.00, sell 10,
+    and send back either delivery: it costs 20.00, or an empty shelf would be worth 10.00 or -10.00.
+  - No other return takes more than the shelf is worth. Buy 100 for 100.00 and 10 for 1,000.00, sell 50,
+    and send the 10 back: they cost 600.00, and the 50 that are left are worth 0.00, and not -400.00.
+- **A return may leave the rest worth more than any price that was paid.**
+  Buy 10 for 10.00 and 10 for 1,000.00, sell 10, and send back 9 of the first delivery: they cost 9.00,
+  and the last unit is worth 496.00.
+- **A return's reference is trusted.** A mistyped or not yet entered number means the average, and a
+  credit note with a delivery's number means that delivery.
+- **A settled sale keeps its delivery's price,** even if that delivery is later sent back.
 - **The goods gone bear a supplier's credit that differs from the return's cost,** in the return's month.
 - **More can be returned than is in stock,** since its delivery may not be entered yet. All of such a
   return is costed at the average, even if it names a delivery, though its units then count in that
   delivery's running total. The excess waits in the same queue as the provisional sales, and counts as one.
 - **The stock bears a freight bill's share for its delivery's units that are still on the shelf,** taking
-  goods to leave oldest first. The rest is a cost of goods gone. Returns leave oldest first too, so the
-  freight on a delivery that was sent back can land on the stock.
+  goods to leave oldest first. The rest is a cost of goods gone. Returns leave oldest first too.
+- **Freight on goods sent back can stay on the stock,** whether its bill comes before the return or after.
 - **A freight bill that comes before its delivery is refused.**
 - **Rounding may pile up on the shelf,** so that ordinary sales agree with the old books. It does so in
   both routines, by up to half a cent for each sale. If 10,000 units cost 40.00, then 1,999 sales of one
   cost nothing, and not 8.00, and the stock keeps that value. The same goes for a provisional sale that's
   settled in many parts.
 - **For the sales that one delivery settles, it's the running total that's rounded.**
+- **The totals include provisional costs,** with no mark.
 - **A total that needs a figure that's too large is "too large",** since leaving out the worst item would
   mislead. So one such item hides the old totals and the total profit overstated. The other items' own
   lines are still printed.
 - **A figure in the months' table is printed whenever it fits itself,** even if one that it comes from
   doesn't fit in 64 bits, since its exact value is known. So the total Restated gone always reads as the
   new valuation's goods gone does. There, the decision on totals only covers the old routine's lost figures.
+- **Rows are taken as given,** even if repeated, cut short, dated far ahead, or newest first. Only
+  `--months` checks the order of dates.
 - **A mistake in a row of several lines is named by the row's first.** A quote that's left open joins the
   lines below it to its row, so a later line would pass the real mistake off as sound.
 - **A list that isn't UTF-8 gets a line,** like any other mistake: "the list isn't UTF-8 text, on line 7".

@@ -76,7 +76,8 @@ between them. So any cell, even a heading, is refused if it has both a line brea
 whole row: one fewer than the header has cells. The message names the row's first line.
 - A real note with a line break and that many commas is refused too, so take out one or the other.
 - More quotes can share those commas between cells. So a row is also refused if two of its lines each
-  have that many commas, and a word such as `sale` or `kind` standing alone between them.
+  have that many commas, and a word such as `sale` or `kind` standing alone between them. That
+  can refuse real notes too.
 - A hidden line that has too few cells for the header may still pass for part of a note.
 
 A list with mistakes is refused at the earliest line that has one, so it can be mended from the top.
@@ -105,8 +106,8 @@ are still worth 1.0000 each, and there's no profit. The tables call it "return o
   value. Either can differ from the delivery's price, since sales leave at the average (see NOTES.md).
 - It's a mistake to send back more units against a delivery than it brought, or to name more than one
   earlier delivery of the item.
-- A reference that's blank, or names no earlier delivery of the item, is ignored. So a credit note's
-  number does no harm, but a mistyped delivery's isn't reported.
+- A reference that's blank, or names no earlier delivery of the item, is ignored. So it may be a credit
+  note's number, so long as no earlier delivery of the item has the same one.
 - For sharing freight, goods still leave oldest first, whichever delivery a return names.
 
 ## Each month's cost
@@ -161,6 +162,15 @@ date. It then goes to the earliest month that was still open. With `--close N`, 
 closes at the end of day N of the next, or at its own end for 0. Without it, no month closes. Above,
 January is still open for the delivery on 3 February, but February has closed too by the bill on 12 March.
 Another N, or `--close` without `--months`, is a wrong option.
+
+## What gets no warning
+- A return's reference is trusted. A mistyped or not yet entered number means the average, and a credit
+  note with a delivery's number means that delivery. Either can show a false profit.
+- Freight on goods sent back can stay on the stock, whether its bill comes before the return or after.
+- A settled sale keeps its delivery's price, even if that delivery is later sent back.
+- The totals include provisional costs, with no mark.
+- Rows are taken as given, even if repeated, cut short, dated far ahead, or newest first. Only `--months`
+  checks the order of dates.
 
 ## What's proved
 These hold for the new valuation of any one item's movements. The proofs start after the CSV has been
@@ -219,6 +229,9 @@ day, and that the tables show the result.
 - That an item above 100 million is accepted until its figures don't fit in 64 bits (see NOTES.md).
 - Reading the CSV, matching names and references, sorting the rows into items, the messages and the exit
   codes. Names are tried in generated spellings.
+- That ditto marks lose no movement, that a delivery with commas and cents isn't misread, that a missing
+  reference column changes no figure, and that blank rows above the header change only line numbers. Each
+  is tried on generated lists.
 - That a return's reference changes nothing that's printed unless it names an earlier delivery. Generated
   lists are run with and without such references.
 - The profit overstated, unit costs, totals and the printed tables. Every printed figure is compared

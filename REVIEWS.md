@@ -90,3 +90,7 @@ The seven points above still stand. The documents allow these too. Rows are writ
 14. **Is a total of "too large" acceptable on ordinary trade?** It's recorded as decided. In three made-up
     years of 500 items, with deliveries entered up to five days late, one item's old figures overflowed.
     That hid the old totals and the total profit overstated.
+
+## Since those reviews
+The bug is mended, and the lists in points 1, 4 and 9 are refused. The owner has decided that the other
+points stay as they are, as NOTES.md records.
