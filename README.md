@@ -92,7 +92,7 @@ output was lost, or 141 if its pipe was closed. A divergence isn't an error.
   difference from the credit goes to the goods gone.
 - **A freight bill** is shared between its delivery's units on the shelf and those that have gone.
 
-NOTES.md has the details, and the owner's decisions on what the brief left open.
+NOTES.md has the details of provisional costs and of rounding.
 
 ## Sending goods back
 Give a return its delivery's number, and it's costed at that delivery's own amount, without freight.
@@ -103,7 +103,8 @@ are still worth 1.0000 each, and there's no profit. The tables call it "return o
 - If a return is for more units than the shelf holds, all of it leaves like a sale, and the excess waits.
   It's described in the same way, and its units count in the running total.
 - A return never takes more than the shelf is worth, and one that empties the shelf takes all of its
-  value. Either can differ from the delivery's price, since sales leave at the average (see NOTES.md).
+  value. Either can differ from the delivery's price, since sales leave at the average. Buy 10 for 10.00
+  and 10 for 30.00, sell 10, and send back either delivery: it costs 20.00.
 - It's a mistake to send back more units against a delivery than it brought, or to name more than one
   earlier delivery of the item.
 - A reference that's blank, or names no earlier delivery of the item, is ignored. So it may be a credit
