@@ -1,12 +1,7 @@
-import ./helpers { Event, movements_of }
+import ./helpers { Event, entries_of, movements_of }
 import ./movement { Movement }
 
-fn compare(movements: [Movement]) -> Comparison {
-  Comparison("rice", List.filled_by(movements.size, at => Entry {
-    line: at + 2,
-    movement: movements[at],
-  }))
-}
+fn compare(movements: [Movement]) -> Comparison { Comparison("rice", entries_of(movements)) }
 
 test "going below zero isn't a divergence if the price doesn't change" {
   expect compare([:delivery(10, 20, ""), :sale(15), :delivery(10, 20, "")]).first_divergence()

@@ -1,13 +1,10 @@
+import ./helpers { day, entries_of }
 import ./movement { Movement }
 
 // Each movement comes with its month of 2026. Returns each correction's line, month and amount.
 fn corrections_of(rows: [(Int, Movement)]) -> List<(Int, Int, Money)> {
-  entries = List.filled_by(rows.size, at => Entry {
-    line: at + 2,
-    movement: rows[at].1,
-    date: calendar.read_date("2026-{rows[at].0.zero_pad(2)}-15"),
-  })
-
+  dates = rows.map(((month, _)) => day("2026-{month.zero_pad(2)}-15"))
+  entries = entries_of(rows.map(((_, moved)) => moved), dates)
   find(entries, valuation.value(entries).steps)
     .map(found => (entries[found.at].line, found.belongs_to % 12 + 1, found.amount))
 }

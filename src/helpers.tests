@@ -1,5 +1,20 @@
-// Makes sound lists of movements from generated values.
-import ./movement { Money, Movement }
+// Makes the sound lists of movements that many modules' tests need.
+import ./calendar { Date }
+import ./movement { Entry, Money, Movement }
+
+pub const header = "item,kind,quantity,amount,reference\n"
+pub const dated_header = "date,{header}"
+
+pub fn day(written: Str) -> Date { calendar.read_date(written) else panic("that's a date") }
+
+// Numbers the movements as the rows below a header. Each takes its date, if there are any.
+pub fn entries_of(movements: [Movement], dates: [Date] = []) -> List<Entry> {
+  List.filled_by(movements.size, at => Entry {
+    line: at + 2,
+    movement: movements[at],
+    date: dates.get(at),
+  })
+}
 
 // Small numbers make the count cross zero often. A freight bill names the latest delivery. So does
 // `send_back_on`, for as many units as can still go back against it.

@@ -1,4 +1,4 @@
-fn day(written: Str) -> Date { calendar.read_date(written) else panic("that's a date") }
+import ./helpers { day }
 
 // Returns the month to which a cost for the first date's month is posted on the second date.
 fn posted(sold: Str, entered: Str, close: ClosingDay?) -> Text {

@@ -1,6 +1,6 @@
 // These tests run the real main, and the real Python, on a simulated machine.
 import server/scenarios { CommandResult, run_command, start_command }
-import ./helpers { Event, compounding, movements_of }
+import ./helpers { Event, compounding, dated_header, header, movements_of }
 import ./movement { Books, Entry, Money, Movement }
 import ./old_routine { OldRoutine }
 import ./plain_report
@@ -8,8 +8,6 @@ import ./plain_report
 const sample: Str = embed "../sample/movements.csv"
 const summary: Str = embed "../sample/summary.txt"
 const traces: Str = embed "../sample/traces.txt"
-const header = "item,kind,quantity,amount,reference\n"
-const dated_header = "date,{header}"
 
 fn with_tool(scene: fn()) {
   scenarios.run(main, autostart: false, files: [("in", sample)], scene)

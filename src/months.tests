@@ -1,5 +1,5 @@
 import time
-import ./helpers { Event, compounding, movements_of }
+import ./helpers { Event, compounding, day, entries_of, movements_of }
 import ./movement { Movement }
 import ./plain_months
 import ./plain_report
@@ -15,8 +15,6 @@ table Gap  | days: Int {
 }
 
 data History { events: [Event; 12], gaps: [Gap; 12] }
-
-fn day(written: Str) -> calendar.Date { calendar.read_date(written) else panic("that's a date") }
 
 // The items take turns, so their dates are in no order between them.
 fn dated_items(histories: [History]) -> List<Comparison> {
@@ -87,11 +85,9 @@ test "rows dated after a month's closing never change its line" (
 
 // Each movement is a month after the last, from January 2026.
 fn monthly(name: Str, movements: [Movement]) -> Comparison {
-  Comparison(name, List.filled_by(movements.size, at => Entry {
-    line: at + 2,
-    movement: movements[at],
-    date: day("2026-01-15").plus_months(at) else panic("that's in range"),
-  }))
+  dates =
+    List.filled_by(movements.size, at => day("{2026 + at / 12}-{(at % 12 + 1).zero_pad(2)}-15"))
+  Comparison(name, entries_of(movements, dates))
 }
 
 test "old figures are too large from the month in which any item's become so" {

@@ -1,8 +1,7 @@
 import random
+import ./helpers { header }
 import ./look_alikes { cell, distinct_names, respelled }
 import ./valuation
-
-const header = "item,kind,quantity,amount,reference\n"
 
 fn read(list: Str, is_dated: Bool = false) -> Map<Text, List<Entry>> {
   var items = Map<Text, List<Entry>>()
@@ -380,7 +379,7 @@ fn ditto_row(columns: [Str], marks: Int) -> Text {
   "{cells.join(",")}\n"
 }
 
-type Few = Int where 0 <= it <= 9
+type Commas = Int where 0 <= it <= 9
 
 table Break | text: Str {
   unbroken  | " "
@@ -391,9 +390,9 @@ table Break | text: Str {
 
 // The cell is tried as the item, the reference, a note and the notes' heading.
 test "a cell is refused just if it has a line break and a whole row's commas" (
-  commas: (Few, Few),
+  commas: (Commas, Commas),
   between: Break,
-  more_columns: Few,
+  more_columns: Commas,
 ) {
   text = "\"a{",".repeat(commas.0)}{between.text}{",".repeat(commas.1)}b\""
   rest = ",".repeat(more_columns)

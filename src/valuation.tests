@@ -1,11 +1,7 @@
-import ./helpers
+import ./helpers { Few, entries_of }
 import ./old_routine { OldRoutine }
 
-fn valuation_of(movements: [Movement]) -> Valuation {
-  value(List.filled_by(movements.size, at => Entry { line: at + 1, movement: movements[at] }))
-}
-
-fn steps_of(movements: [Movement]) -> List<Step> { valuation_of(movements).steps }
+fn steps_of(movements: [Movement]) -> List<Step> { value(entries_of(movements)).steps }
 
 fn final_books(movements: [Movement]) -> Books? { steps_of(movements).last()?.books }
 
@@ -28,9 +24,9 @@ test "a return entered before its delivery is settled like a sale" {
 
 test "a refusal names its line" {
   huge: Movement = :delivery(1, 90_000_000_000_000_000, "")
-  expect steps_of([huge, :sale(1), huge]) fails Refused { line: 3, reason: :too_large }
+  expect steps_of([huge, :sale(1), huge]) fails Refused { line: 4, reason: :too_large }
   expect steps_of([:freight(1, "A"), :delivery(1, 1, "A")]) fails Refused {
-    line: 1,
+    line: 2,
     reason: :unknown_delivery,
   }
 }
@@ -48,11 +44,11 @@ test "the largest figures are accepted, and one more is refused" {
   expect final_books([:delivery(units, most, ""), :sale(units - 1)])
     == Books { quantity: 1, stock_value: 0.01, goods_gone: most - 0.01 }
 
-  expect steps_of([:sale(units), :sale(1)]) fails Refused { line: 2, reason: :too_large }
+  expect steps_of([:sale(units), :sale(1)]) fails Refused { line: 3, reason: :too_large }
 
   // Only the goods gone pass the limit here.
   expect steps_of([:delivery(units, most, ""), :sale(units), :sale(1)]) fails Refused {
-    line: 3,
+    line: 4,
     reason: :too_large,
   }
 }
@@ -61,8 +57,6 @@ test "any movements are valued or refused, with no panic" (movements: List<Movem
   _ = steps_of(movements) catch _ { return }
 }
 
-// Small numbers make the count cross zero often.
-type Few = Int where 1 <= it <= 9
 type Cents = Int where 0 <= it <= 5000
 
 type Event =
@@ -174,7 +168,7 @@ fn Model.books(self) -> Books {
 test "matches a simple model" (events: List<Event>) {
   var model = Model {}, movements = List<Movement>(), expected = List<(Books, List<Settlement>)>()
   for event in events {
-    line = movements.size + 1
+    line = movements.size + 2
     var settled = List<Settlement>()
     match event {
       :buy(units, cents) => {
@@ -216,7 +210,7 @@ test "matches a simple model" (events: List<Event>) {
   }
 
   expect expected == steps_of(movements).map(step => (step.books, step.settlements))
-  expect model.waiting == valuation_of(movements).unsettled
+  expect model.waiting == value(entries_of(movements)).unsettled
     .map(sale => (sale.line, Int(sale.goods.quantity), sale.goods.cost.units))
 }
 
