@@ -16,40 +16,49 @@ pub fn entries_of(movements: [Movement], dates: [Date] = []) -> List<Entry> {
   })
 }
 
-// Small numbers make the count cross zero often. A freight bill names the latest delivery. So does
-// `send_back_on`, for as many units as can still go back against it.
+// Small numbers make the count cross zero often.
 pub type Few = Int where 1 <= it <= 9
 
+// `which` chooses the delivery that's named.
 pub type Event =
   | buy(Few, cents: u16)
   | sell(Few)
   | send_back(Few, cents: u16)
-  | send_back_on(Few, cents: u16)
-  | bill(cents: u16)
+  | send_back_on(which: u8, Few, cents: u16)
+  | bill(which: u8, cents: u16)
 
+// Leaves out what would be refused: a row that has no delivery to name, and the units of a return
+// that can no longer go back against its delivery.
 pub fn movements_of(events: [Event]) -> List<Movement> {
-  var movements = List<Movement>(), reference = "", returnable = 0
-  for at, event in events {
+  var movements = List<Movement>(), returnable = List<Int>()  // There's a count for each delivery.
+  for event in events {
     match event {
       :buy(units, cents) => {
-        reference = "D{at}"
-        returnable = units
-        movements.push(:delivery(units, Money.units(cents), reference))
+        movements.push(:delivery(units, Money.units(cents), "D{returnable.size}"))
+        returnable.push(units)
       }
       :sell(units) => movements.push(:sale(units))
       :send_back(units, cents) => movements.push(:supplier_return(units, Money.units(cents), ""))
-      :send_back_on(units, cents) => if returnable > 0 {
-        returned = min(units, returnable)
-        returnable -= returned
-        movements.push(:supplier_return(returned, Money.units(cents), reference))
+      :send_back_on(which, units, cents) => {
+        delivery = chosen(which, returnable.size) else continue
+        returned = min(units, returnable[delivery])
+        if returned == 0 { continue }
+        returnable[delivery] -= returned
+        movements.push(:supplier_return(returned, Money.units(cents), "D{delivery}"))
       }
-      :bill(cents) => if not reference.is_empty() {
-        movements.push(:freight(Money.units(cents), reference))
+      :bill(which, cents) => {
+        delivery = chosen(which, returnable.size) else continue
+        movements.push(:freight(Money.units(cents), "D{delivery}"))
       }
     }
   }
 
   movements
+}
+
+// Counts back from the latest delivery, so that it's the likeliest.
+fn chosen(which: u8, deliveries: Int) -> Int? {
+  if deliveries == 0 { none } else { deliveries - 1 - Int(which) % deliveries }
 }
 
 // Each round multiplies the old routine's error by eight, so it passes 64 bits in about twenty.

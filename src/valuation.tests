@@ -1,4 +1,4 @@
-import ./helpers { Few, entries_of }
+import ./helpers { Event, Few, entries_of, movements_of }
 import ./old_routine { OldRoutine }
 
 fn steps_of(movements: [Movement]) -> List<Step> { value(entries_of(movements)).steps }
@@ -56,15 +56,6 @@ test "the largest figures are accepted, and one more is refused" {
 test "any movements are valued or refused, with no panic" (movements: List<Movement>) {
   _ = steps_of(movements) catch _ { return }
 }
-
-type Cents = Int where 0 <= it <= 5000
-
-type Event =
-  | buy(Few, Cents)
-  | sell(Few)
-  | send_back(Few, Cents)
-  | send_back_on(which: u8, Few, Cents)
-  | bill(which: u8, Cents)
 
 // The rules of README.md in whole cents, with a list item for each unit on the shelf.
 type Model {
@@ -215,11 +206,11 @@ test "matches a simple model" (events: List<Event>) {
 }
 
 test "a delivery that's all sent back for what it cost leaves the books as they were" (
-  earlier: List<helpers.Event>,
+  earlier: List<Event>,
   parts: [Few; 3],
-  cents: Cents,
+  cents: u16,
 ) {
-  var movements = helpers.movements_of(earlier)
+  var movements = movements_of(earlier)
   oversold = -(final_books(movements)?.quantity else 0)
   if oversold > 0 { movements.push(:delivery(oversold, 1, "")) }
   before = final_books(movements) else Books {}
@@ -233,14 +224,14 @@ test "a delivery that's all sent back for what it cost leaves the books as they 
   expect final_books(movements) == before
 }
 
-type Trade = buy(Few, price: Cents) | sell(Few)
+type Trade = buy(Few, price: u16) | sell(Few)
 
 test "a unit cost is never outside the prices that were paid" (trades: List<Trade>) {
   var movements = List<Movement>(), prices = List<Int>()
   for trade in trades {
     match trade {
       :buy(units, price) => {
-        movements.push(:delivery(units, Money.units(units * price), ""))
+        movements.push(:delivery(units, Money.units(units * Int(price)), ""))
         prices.push(price)
       }
       :sell(units) => movements.push(:sale(units))
