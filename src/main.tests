@@ -9,77 +9,68 @@ const sample: Str = embed "../sample/movements.csv"
 const summary: Str = embed "../sample/summary.txt"
 const traces: Str = embed "../sample/traces.txt"
 
-fn with_tool(scene: fn()) {
-  scenarios.run(main, autostart: false, files: [("in", sample)], scene)
+// Runs the tool on a machine that has `files`, with `input` as its standard input.
+fn avgcost(args: Str, input: [u8] = [], files: [(Str, [u8])] = []) -> CommandResult {
+  var ran = CommandResult {}
+  scenarios.run(main, autostart: false, files: files, () => { ran = run_command(args, input) })
+  ran
 }
+
+fn printed(tables: Str) -> CommandResult { CommandResult { stdout: "{tables}\n" } }
 
 fn refused(message: Str) -> CommandResult {
   CommandResult { exit_code: 1, stderr: "avgcost: {message}\n" }
 }
 
 test "the sample is valued from a file or from standard input" with scenarios {
-  with_tool(() => {
-    expect run_command("in") == CommandResult { stdout: summary }
-    expect run_command("", input: sample) == CommandResult { stdout: summary }
-  })
+  expect avgcost("in", files: [("in", sample)]) == CommandResult { stdout: summary }
+  expect avgcost("", sample) == CommandResult { stdout: summary }
 }
 
 test "--trace adds a table for each item that diverges" with scenarios {
-  with_tool(() => {
-    expect run_command("--trace in") == CommandResult { stdout: "{summary}\n{traces}" }
-  })
+  expect avgcost("--trace in", files: [("in", sample)])
+    == CommandResult { stdout: "{summary}\n{traces}" }
 }
 
 test "a list with no movements has totals of zero" with scenarios {
-  with_tool(() => {
-    expect run_command("", input: header).stdout
-      .words()
-      .list()
-      .join(" ")
-      .contains("Total old 0.00 0.00 new 0.00 0.00 0.00")
-  })
+  expect avgcost("", header).stdout
+    .words()
+    .list()
+    .join(" ")
+    .contains("Total old 0.00 0.00 new 0.00 0.00 0.00")
 }
 
 test "old figures that overflow are marked, and the new ones are printed" with scenarios {
   list = header
     + "x,sale,1000,,\nx,delivery,1001,1001,\n"
     + "x,sale,1000,,\nx,delivery,1000,1000,\n".repeat(10)
-  with_tool(() => {
-    words = run_command("", input: list).stdout.words().list().join(" ")
-    expect words.contains("x old {"too large ".repeat(4)}new 1 1.0000 1.00 11,000.00 11,001.00")
-    expect words.ends_with(
-      "x line 3: delivery of 1,001 for 1,001.00 1,000.00 too large Total too large"
-    )
+  words = avgcost("", list).stdout.words().list().join(" ")
+  expect words.contains("x old {"too large ".repeat(4)}new 1 1.0000 1.00 11,000.00 11,001.00")
+  expect words.ends_with(
+    "x line 3: delivery of 1,001 for 1,001.00 1,000.00 too large Total too large"
+  )
 
-    traced = run_command("--trace", input: list).stdout.words().list().join(" ")
-    expect traced.contains(
-      "23 delivery of 1,000 for 1,000.00 1 too large 1.0000 too large 11,000.00"
-    )
-  })
+  traced = avgcost("--trace", list).stdout.words().list().join(" ")
+  expect traced.contains("23 delivery of 1,000 for 1,000.00 1 too large 1.0000 too large 11,000.00")
 }
 
 test "a mistake in the list is reported with its line, and nothing is printed" with scenarios {
-  with_tool(() => {
-    expect run_command("", input: sample + "oil,sale,0,,")
-      == refused("quantity: must be at least 1, on line 13")
-    expect run_command("", input: sample + "oil,sale,1,9.99,")
-      == refused("a sale needs a quantity, and no amount, on line 13")
-    expect run_command("", input: sample + "oil,freight,,1,D1")
-      == refused("no earlier delivery of this item has that reference, on line 13")
-    expect run_command("", input: sample + "oil,sale")
-      == refused("a row has a different number of cells than the header, on line 13")
-  })
+  expect avgcost("", sample + "oil,sale,0,,") == refused("quantity: must be at least 1, on line 13")
+  expect avgcost("", sample + "oil,sale,1,9.99,")
+    == refused("a sale needs a quantity, and no amount, on line 13")
+  expect avgcost("", sample + "oil,freight,,1,D1")
+    == refused("no earlier delivery of this item has that reference, on line 13")
+  expect avgcost("", sample + "oil,sale")
+    == refused("a row has a different number of cells than the header, on line 13")
 }
 
 test "a file that can't be read as text is refused" with scenarios {
-  with_tool(() => {
-    expect run_command("x")
-      == CommandResult { exit_code: 2, stderr: "avgcost: \"x\": no such file or folder\n" }
-    scenarios.write_file("latin", concat([header, "caf", [0xe9], ",sale,1,,"]))
-    expect run_command("latin") == refused("the list isn't UTF-8 text, on line 2")
-    scenarios.write_file("utf16", [0xff, 0xfe, 'i', 0, '\r', 0, '\n', 0])
-    expect run_command("utf16") == refused("the list isn't UTF-8 text, on line 1")
-  })
+  expect avgcost("x")
+    == CommandResult { exit_code: 2, stderr: "avgcost: \"x\": no such file or folder\n" }
+  latin = concat([header, "caf", [0xe9], ",sale,1,,"])
+  expect avgcost("in", files: [("in", latin)]) == refused("the list isn't UTF-8 text, on line 2")
+  utf16: [u8] = [0xff, 0xfe, 'i', 0, '\r', 0, '\n', 0]
+  expect avgcost("in", files: [("in", utf16)]) == refused("the list isn't UTF-8 text, on line 1")
 }
 
 test "a damaged list is valued or refused, with no panic" (position: u16, new_byte: u8?) {
@@ -92,7 +83,7 @@ test "a damaged list is valued or refused, with no panic" (position: u16, new_by
 }
 
 test "a reader that goes away ends the tool with 141" with scenarios {
-  with_tool(() => {
+  scenarios.run(main, autostart: false, files: [("in", sample)], () => {
     process = start_command("in")
     process.close_output()
     expect process.wait_for_exit(1m) == 141
@@ -135,11 +126,9 @@ fn check_printed(items: [List<Event>]) {
     old_books: OldRoutine.value(entries.map(entry => entry.movement)),
   }))
 
-  with_tool(() => {
-    ran = run_command("--trace", input: list)
-    expect ran.exit_code == 0 and ran.stderr == ""
-    expect plain_report.without_layout(ran.stdout) == expected
-  })
+  ran = avgcost("--trace", list)
+  expect ran.exit_code == 0 and ran.stderr == ""
+  expect plain_report.without_layout(ran.stdout) == expected
 }
 
 test "every figure that's printed is the valuations' own" (items: [List<Event>; 3]) with scenarios {
@@ -164,8 +153,8 @@ test "the new figures are printed as they are, whatever Python answers" (
   }
 
   compared = compare_items(list)
-  printed = report.summary(compared) + compared.filter_map(item => report.trace_of(item)).join("")
-  expect plain_report.without_layout(printed) == plain_report.lines(expected)
+  text = report.summary(compared) + compared.filter_map(item => report.trace_of(item)).join("")
+  expect plain_report.without_layout(text) == plain_report.lines(expected)
 }
 
 // A return may have a credit note's number, another item's delivery's, or a later delivery's in
@@ -192,10 +181,8 @@ test "a return's reference changes nothing unless it names an earlier delivery" 
     noted += "\n"
   }
 
-  with_tool(() => {
-    ran = run_command("--months --trace", input: blank)
-    expect ran.exit_code == 0 and run_command("--months --trace", input: noted) == ran
-  })
+  ran = avgcost("--months --trace", blank)
+  expect ran.exit_code == 0 and avgcost("--months --trace", noted) == ran
 }
 
 test "an accent that's encoded another way doesn't make another item" with scenarios {
@@ -210,10 +197,8 @@ test "an accent that's encoded another way doesn't make another item" with scena
     caf\u{e9}   none
     Total                                                  0.00
     """
-  with_tool(() => {
-    expect run_command("", input: header + "caf\u{e9},delivery,10,20.00,\ncafe\u{301},sale,10,,\n")
-      == CommandResult { stdout: "{expected}\n" }
-  })
+  expect avgcost("", header + "caf\u{e9},delivery,10,20.00,\ncafe\u{301},sale,10,,\n")
+    == printed(expected)
 }
 
 test "invisible characters and odd spaces don't make another item or reference" with scenarios {
@@ -234,16 +219,12 @@ test "invisible characters and odd spaces don't make another item or reference" 
     brown rice  none
     Total                                                       0.00
     """
-  with_tool(() => {
-    expect run_command("", input: list) == CommandResult { stdout: "{expected}\n" }
-  })
+  expect avgcost("", list) == printed(expected)
 }
 
 test "a name of spaces and invisible characters is blank" with scenarios {
-  with_tool(() => {
-    expect run_command("", input: header + "rice,delivery,10,20.00,\n\u{200b} \u{200b},sale,1,,\n")
-      == refused("item: can't be blank, on line 3")
-  })
+  expect avgcost("", header + "rice,delivery,10,20.00,\n\u{200b} \u{200b},sale,1,,\n")
+    == refused("item: can't be blank, on line 3")
 }
 
 test "names that differ in case or in a superscript are different items" with scenarios {
@@ -273,52 +254,38 @@ test "names that differ in case or in a superscript are different items" with sc
     m\u{b2}     none
     Total                                                  0.00
     """
-  with_tool(() => {
-    expect run_command("", input: list) == CommandResult { stdout: "{expected}\n" }
-  })
+  expect avgcost("", list) == printed(expected)
 }
 
 test "an amount of 1.500 is refused, since it may mean fifteen hundred" with scenarios {
-  with_tool(() => {
-    expect run_command("", input: header + "rice,delivery,10,20.00,\nrice,delivery,1000,1.500,\n")
-      == refused(
-        "amount: three digits after the point are ambiguous, so write 1500 or 1.50, on line 3"
-      )
-  })
+  expect avgcost("", header + "rice,delivery,10,20.00,\nrice,delivery,1000,1.500,\n") == refused(
+    "amount: three digits after the point are ambiguous, so write 1500 or 1.50, on line 3"
+  )
 }
 
 test "a stray quote doesn't hide a bad cell above it" with scenarios {
-  with_tool(() => {
-    expect run_command("", input: header + "rice,delivery,x,20.00,\nri\"ce,sale,1,,\n")
-      == refused("quantity: must be a whole number, on line 2")
-  })
+  expect avgcost("", header + "rice,delivery,x,20.00,\nri\"ce,sale,1,,\n")
+    == refused("quantity: must be a whole number, on line 2")
 }
 
 test "one item's mistake doesn't hide another's above it" with scenarios {
   list = header + "rice,delivery,10,20.00,A\noil,freight,,1.00,B\nrice,freight,,1.00,C\n"
-  with_tool(() => {
-    for ending in ["", "rice,sale,x,,\n"] {
-      expect run_command("", input: list + ending)
-        == refused("no earlier delivery of this item has that reference, on line 3")
-    }
-  })
+  for ending in ["", "rice,sale,x,,\n"] {
+    expect avgcost("", list + ending)
+      == refused("no earlier delivery of this item has that reference, on line 3")
+  }
 }
 
 test "a byte that isn't UTF-8 doesn't hide a bad cell above it" with scenarios {
-  with_tool(() => {
-    expect run_command("", input: concat([header, "rice,sale,x,,\ncaf", [0xe9], ",sale,1,,"]))
-      == refused("quantity: must be a whole number, on line 2")
-  })
+  expect avgcost("", concat([header, "rice,sale,x,,\ncaf", [0xe9], ",sale,1,,"]))
+    == refused("quantity: must be a whole number, on line 2")
 }
 
 test "a quote that's left open is reported there, and not at the next quote" with scenarios {
-  with_tool(() => {
-    expect run_command("", input: header + "\"rice,sale,1,,\noil,sale,1,,\n\"salt\",sale,1,,\n")
-      == refused(
-        "there's text after a cell's closing quote, on line 2"
-          + " (a quote inside a quoted cell has to be doubled)"
-      )
-  })
+  expect avgcost("", header + "\"rice,sale,1,,\noil,sale,1,,\n\"salt\",sale,1,,\n") == refused(
+    "there's text after a cell's closing quote, on line 2"
+      + " (a quote inside a quoted cell has to be doubled)"
+  )
 }
 
 // What a row may be, and its message if that's a mistake. Each kind of mistake is here. Whether a
@@ -373,24 +340,20 @@ fn line_named(message: Str) -> Int? {
 test "the earliest mistake is reported, until all are mended" (drawn: [(Item, Written); 10])
     with scenarios {
   var rows: List<(Item, Written)> = copy drawn[..], at = 0
-  with_tool(() => {
-    while at < rows.size {
-      mistake = mistake_in(rows[at], rows[..at])
-      if mistake.is_empty() {
-        at += 1
-        continue
-      }
-
-      ran = run_command("", input: list_of(rows))
-      expect ran.exit_code == 1
-        and ran.stdout == ""
-        and ran.stderr.starts_with("avgcost: {mistake}")
-      expect line_named(ran.stderr) == list_of(rows[..at]).count(byte => byte == '\n') + 1
-      _ = rows.remove(at)
+  while at < rows.size {
+    mistake = mistake_in(rows[at], rows[..at])
+    if mistake.is_empty() {
+      at += 1
+      continue
     }
 
-    expect run_command("", input: list_of(rows)).exit_code == 0
-  })
+    ran = avgcost("", list_of(rows))
+    expect ran.exit_code == 1 and ran.stdout == "" and ran.stderr.starts_with("avgcost: {mistake}")
+    expect line_named(ran.stderr) == list_of(rows[..at]).count(byte => byte == '\n') + 1
+    _ = rows.remove(at)
+  }
+
+  expect avgcost("", list_of(rows)).exit_code == 0
 }
 
 table Damage | byte: u8 {
@@ -409,14 +372,12 @@ test "however a list is damaged, the lines above its refusal are accepted on the
 ) with scenarios {
   var list = copy sample.bytes
   for (position, damage) in damages { list.insert(Int(position) * 31 % list.size, damage.byte) }
-  with_tool(() => {
-    ran = run_command("", input: list)
-    if ran.exit_code == 0 { return }
-    line = line_named(ran.stderr) else panic("no line is named by {ran.stderr}")
-    above = list.split('\n').list().first_items(line - 1).flat_map(row => concat([row, "\n"]))
-    if above.all(byte => byte is ',' | '"' | '\r' | '\n') { return }  // The header has the mistake.
-    expect run_command("", input: above).stderr == ""
-  })
+  ran = avgcost("", list)
+  if ran.exit_code == 0 { return }
+  line = line_named(ran.stderr) else panic("no line is named by {ran.stderr}")
+  above = list.split('\n').list().first_items(line - 1).flat_map(row => concat([row, "\n"]))
+  if above.all(byte => byte is ',' | '"' | '\r' | '\n') { return }  // The header has the mistake.
+  expect avgcost("", above).stderr == ""
 }
 
 test "a late delivery's correction is moved to its sale's month" with scenarios {
@@ -445,9 +406,7 @@ test "a late delivery's correction is moved to its sale's month" with scenarios 
     Line  Date        Item  Kind      Belongs to  Posted to  Amount
        5  2026-02-03  rice  delivery  2026-01     2026-01     60.00
     """
-  with_tool(() => {
-    expect run_command("--months", input: list) == CommandResult { stdout: "{expected}\n" }
-  })
+  expect avgcost("--months", list) == printed(expected)
 }
 
 test "freight is moved to the months in which its units left" with scenarios {
@@ -483,9 +442,7 @@ test "freight is moved to the months in which its units left" with scenarios {
        7  2026-02-20  oil   freight   2025-11     2025-11      2.50
        7  2026-02-20  oil   freight   2025-12     2025-12      2.51
     """
-  with_tool(() => {
-    expect run_command("--months", input: list) == CommandResult { stdout: "{expected}\n" }
-  })
+  expect avgcost("--months", list) == printed(expected)
 }
 
 test "a cost for a closed month is posted to the earliest open one" with scenarios {
@@ -519,10 +476,7 @@ test "a cost for a closed month is posted to the earliest open one" with scenari
        5  2026-02-11  rice  freight  2026-01     2026-02     20.00
        6  2026-04-10  rice  freight  2026-01     2026-03     40.00
     """
-  with_tool(() => {
-    expect run_command("--months --close 10", input: list)
-      == CommandResult { stdout: "{expected}\n" }
-  })
+  expect avgcost("--months --close 10", list) == printed(expected)
 }
 
 test "a mistake in a date is only a mistake with --months" with scenarios {
@@ -533,42 +487,35 @@ test "a mistake in a date is only a mistake with --months" with scenarios {
     2026-02-04,rice,sale,x,,
     """
   unreal = dated_header + "2026-02-28,rice,delivery,10,20.00,\n2026-02-29,rice,sale,1,,\n"
-  with_tool(() => {
-    expect run_command("--months", input: backwards)
-      == refused("date: can't be before this item's last, which is 2026-02-03, on line 4")
-    expect run_command("", input: backwards)
-      == refused("quantity: must be a whole number, on line 5")
-    expect run_command("--months", input: unreal)
-      == refused("date: must be a real day from 1970 to 2099, written like 2026-01-31, on line 3")
-    expect run_command("", input: unreal).exit_code == 0
-    expect run_command("--months", input: header + "rice,delivery,10,20.00,\n")
-      == refused("the header has no date column, on line 1")
-  })
+  expect avgcost("--months", backwards)
+    == refused("date: can't be before this item's last, which is 2026-02-03, on line 4")
+  expect avgcost("", backwards) == refused("quantity: must be a whole number, on line 5")
+  expect avgcost("--months", unreal)
+    == refused("date: must be a real day from 1970 to 2099, written like 2026-01-31, on line 3")
+  expect avgcost("", unreal).exit_code == 0
+  expect avgcost("--months", header + "rice,delivery,10,20.00,\n")
+    == refused("the header has no date column, on line 1")
 }
 
 test "a bad date doesn't hide an item's mistake above it" with scenarios {
   list = dated_header + "2026-02-03,rice,freight,,1,D1\n{each("2026-02-02", "x")},rice,sale,1,,\n"
-  with_tool(() => {
-    expect run_command("--months", input: list)
-      == refused("no earlier delivery of this item has that reference, on line 2")
-  })
+  expect avgcost("--months", list)
+    == refused("no earlier delivery of this item has that reference, on line 2")
 }
 
 test "--close needs --months, and a day from 0 to 28" with scenarios {
   list = dated_header + "2026-02-28,rice,delivery,10,20.00,\n"
-  with_tool(() => {
-    for (args, message) in [
-      ("--close 10", "--close needs --months"),
-      ("--close 0", "--close needs --months"),
-      ("--months --close 29", "must be from 0 to 28"),
-      ("--months --close -1", "must be from 0 to 28"),
-      ("--months --close 1.5", "--close"),
-      ("--months --close", "--close"),
-    ] {
-      ran = run_command(args, input: list)
-      expect ran.exit_code == 2 and ran.stdout == "" and ran.stderr.contains(message)
-    }
-  })
+  for (args, message) in [
+    ("--close 10", "--close needs --months"),
+    ("--close 0", "--close needs --months"),
+    ("--months --close 29", "must be from 0 to 28"),
+    ("--months --close -1", "must be from 0 to 28"),
+    ("--months --close 1.5", "--close"),
+    ("--months --close", "--close"),
+  ] {
+    ran = avgcost(args, list)
+    expect ran.exit_code == 2 and ran.stdout == "" and ran.stderr.contains(message)
+  }
 }
 
 test "an empty list's months have only their Total line" with scenarios {
@@ -576,10 +523,8 @@ test "an empty list's months have only their Total line" with scenarios {
     Month  Money spent  Stock value  Goods gone  Moved  Restated gone  Old gone  Profit overstated
     Total         0.00                     0.00   0.00           0.00      0.00               0.00
     """
-  with_tool(() => {
-    expect run_command("--months", input: dated_header).stdout
-      == "{run_command("", input: dated_header).stdout}\n{expected}\n"
-  })
+  expect avgcost("--months", dated_header).stdout
+    == "{avgcost("", dated_header).stdout}\n{expected}\n"
 }
 
 test "unsettled sales and returns are listed before the traces" with scenarios {
@@ -626,10 +571,7 @@ test "unsettled sales and returns are listed before the traces" with scenarios {
      * 5  delivery of 4 for 8.00                     -11         0.6364         1.0000     25.00     29.00               4.00
             corrects 4 of line 3: 4.00 to 8.00
     """
-  with_tool(() => {
-    expect run_command("--months --close 0 --trace", input: list)
-      == CommandResult { stdout: "{expected}\n" }
-  })
+  expect avgcost("--months --close 0 --trace", list) == printed(expected)
 }
 
 test "a delivery that's sent back by its number shows no profit" with scenarios {
@@ -650,9 +592,7 @@ test "a delivery that's sent back by its number shows no profit" with scenarios 
     rice   none
     Total                                                  0.00
     """
-  with_tool(() => {
-    expect run_command("", input: list) == CommandResult { stdout: "{expected}\n" }
-  })
+  expect avgcost("", list) == printed(expected)
 }
 
 test "a return is described with its delivery's reference, and takes none of the freight"
@@ -682,9 +622,7 @@ test "a return is described with its delivery's reference, and takes none of the
      * 5  return of 4 for 20.00 on PO 7        26         3.1923         3.0385      0.00      4.00               4.00
        6  sale of 13                           13         3.1923         3.0385     41.50     43.50               2.00
     """
-  with_tool(() => {
-    expect run_command("--trace", input: list) == CommandResult { stdout: "{expected}\n" }
-  })
+  expect avgcost("--trace", list) == printed(expected)
 }
 
 test "several returns against one delivery round their running total" with scenarios {
@@ -713,9 +651,7 @@ test "several returns against one delivery round their running total" with scena
        5  return of 1 for 3.00 on D2        11         1.2727         1.2118      0.00      0.67               0.67
        6  return of 1 for 3.00 on D2        10         1.1000         1.0000      0.00      1.00               1.00
     """
-  with_tool(() => {
-    expect run_command("--trace", input: list) == CommandResult { stdout: "{expected}\n" }
-  })
+  expect avgcost("--trace", list) == printed(expected)
 }
 
 test "a return costs the average if it names no delivery, or is for more than the shelf holds"
@@ -766,9 +702,7 @@ test "a return costs the average if it names no delivery, or is for more than th
       12  sale of 17                          3         2.0000         2.0000     34.00     34.00               0.00
     * 13  return of 5 for 15.00 on T2        -2         4.5000         2.0000     34.00     29.00              -5.00
     """
-  with_tool(() => {
-    expect run_command("--trace", input: list) == CommandResult { stdout: "{expected}\n" }
-  })
+  expect avgcost("--trace", list) == printed(expected)
 }
 
 test "a return's difference stays in its own month, and freight still goes oldest first"
@@ -801,9 +735,7 @@ test "a return's difference stays in its own month, and freight still goes oldes
        6  2026-03-10  rice  freight  2026-01     2026-01      4.00
        6  2026-03-10  rice  freight  2026-02     2026-02      5.00
     """
-  with_tool(() => {
-    expect run_command("--months", input: list) == CommandResult { stdout: "{expected}\n" }
-  })
+  expect avgcost("--months", list) == printed(expected)
 }
 
 test "a return past its delivery's units, or on several deliveries, is refused" with scenarios {
@@ -818,14 +750,12 @@ test "a return past its delivery's units, or on several deliveries, is refused" 
     rice,delivery,10,30.00,D1
     rice,return,1,2.00,D1
     """
-  with_tool(() => {
-    for ending in ["", "\nrice,sale,x,,"] {
-      expect run_command("", input: too_many + ending)
-        == refused("more units are sent back against that delivery than it brought, on line 5")
-      expect run_command("", input: ambiguous + ending)
-        == refused("more than one delivery of this item has that reference, on line 4")
-    }
-  })
+  for ending in ["", "\nrice,sale,x,,"] {
+    expect avgcost("", too_many + ending)
+      == refused("more units are sent back against that delivery than it brought, on line 5")
+    expect avgcost("", ambiguous + ending)
+      == refused("more than one delivery of this item has that reference, on line 4")
+  }
 }
 
 test "a return is refused if the reference column has another heading" with scenarios {
@@ -835,10 +765,8 @@ test "a return is refused if the reference column has another heading" with scen
     rice,delivery,10,1000.00,D2
     rice,return,10,1000.00,D2
     """
-  with_tool(() => {
-    expect run_command("", input: list)
-      == refused("a return needs a reference column, though its cell may be blank, on line 4")
-  })
+  expect avgcost("", list)
+    == refused("a return needs a reference column, though its cell may be blank, on line 4")
 }
 
 table Heading | text: Str {
@@ -857,17 +785,15 @@ test "without its reference column, a list keeps its figures or is refused where
   needs_one = movements_of(events).find_where(moved => moved is not :delivery(..) | :sale(_))
   renamed = list.replace("reference", heading.text)
   left_out = list.lines().map(line => "{line.cut_last(',').0}\n").join("")
-  with_tool(() => {
-    for without in [renamed, left_out] {
-      ran = run_command("--trace", input: without)
-      if needs_one is some(at) {
-        expect ran.exit_code == 1 and ran.stdout == "" and ran.stderr.contains("reference")
-        expect line_named(ran.stderr) == at + 2
-      } else {
-        expect ran.exit_code == 0 and ran == run_command("--trace", input: list)
-      }
+  for without in [renamed, left_out] {
+    ran = avgcost("--trace", without)
+    if needs_one is some(at) {
+      expect ran.exit_code == 1 and ran.stdout == "" and ran.stderr.contains("reference")
+      expect line_named(ran.stderr) == at + 2
+    } else {
+      expect ran.exit_code == 0 and ran == avgcost("--trace", list)
     }
-  })
+  }
 }
 
 const open_quote =
@@ -889,10 +815,8 @@ test "ditto marks are refused at the first row that has one" with scenarios {
     Cafe,rice,sale,2,
     ",rice,sale,3,
     """
-  with_tool(() => {
-    expect run_command("", input: notes_last) == refused("{open_quote}, on line 3")
-    expect run_command("", input: notes_first) == refused("{open_quote}, on line 4")
-  })
+  expect avgcost("", notes_last) == refused("{open_quote}, on line 3")
+  expect avgcost("", notes_first) == refused("{open_quote}, on line 4")
 }
 
 // What's printed for 10 rice at 20.00, a sale of 15, and 10 more at 30.00 on that line.
@@ -908,7 +832,7 @@ fn settled_on(line: Int) -> CommandResult {
     rice   line {line}: delivery of 10 for 30.00                    5.00        5.00
     Total                                                                  5.00
     """
-  CommandResult { stdout: "{expected}\n" }
+  printed(expected)
 }
 
 test "a note may have several lines, or many commas" with scenarios {
@@ -919,18 +843,15 @@ test "a note may have several lines, or many commas" with scenarios {
     rice,sale,15,,"a, b, c, d, e, f"
     rice,delivery,10,30.00,
     """
-  with_tool(() => { expect run_command("", input: list) == settled_on(5) })
+  expect avgcost("", list) == settled_on(5)
 }
 
 test "a delivery with a comma in a number is refused" with scenarios {
   message = "a number may have a comma in it, since the reference looks like money"
     + " (if the row is right, write its amount with cents)"
-  with_tool(() => {
-    expect run_command("", input: header + "rice,delivery,5,10.00,D1\nrice,delivery,10,1,000.00\n")
-      == refused("{message}, on line 3")
-    expect run_command("", input: header + "rice,delivery,1,000,20.00\n")
-      == refused("{message}, on line 2")
-  })
+  expect avgcost("", header + "rice,delivery,5,10.00,D1\nrice,delivery,10,1,000.00\n")
+    == refused("{message}, on line 3")
+  expect avgcost("", header + "rice,delivery,1,000,20.00\n") == refused("{message}, on line 2")
 }
 
 test "a reference may be a number, or look like money beside cents or on a return" with scenarios {
@@ -951,25 +872,19 @@ test "a reference may be a number, or look like money beside cents or on a retur
     rice   none
     Total                                                  0.00
     """
-  with_tool(() => {
-    expect run_command("", input: list) == CommandResult { stdout: "{expected}\n" }
-  })
+  expect avgcost("", list) == printed(expected)
 }
 
 test "blank rows above the header are skipped, and count in line numbers" with scenarios {
   rows = "rice,delivery,10,20.00,D1\nrice,sale,15,,\nrice,delivery,10,30.00,D2\n"
-  with_tool(() => {
-    expect run_command("", input: ",,,,\n{header}{rows}") == settled_on(5)
-    expect run_command("", input: ",,,,\n  \n, ,\n{header}{rows}") == settled_on(7)
-  })
+  expect avgcost("", ",,,,\n{header}{rows}") == settled_on(5)
+  expect avgcost("", ",,,,\n  \n, ,\n{header}{rows}") == settled_on(7)
 }
 
 test "a list of nothing but blank rows is refused" with scenarios {
-  with_tool(() => {
-    for list in [",,,,", ",,,,\n  \n, ,\n", "\n\n", "\"\n\"\n"] {
-      expect run_command("", input: list) == refused("the header has no item column, on line 1")
-    }
-  })
+  for list in [",,,,", ",,,,\n  \n, ,\n", "\n\n", "\"\n\"\n"] {
+    expect avgcost("", list) == refused("the header has no item column, on line 1")
+  }
 }
 
 table BlankCell | text: Str {
