@@ -4,6 +4,7 @@ import ./helpers { Event, compounding, dated_header, header, movements_of }
 import ./movement { Books, Entry, Money, Movement }
 import ./old_routine { OldRoutine }
 import ./plain_report
+import ./written_rows { Item, Written, list_of }
 
 const sample: Str = embed "../sample/movements.csv"
 const summary: Str = embed "../sample/summary.txt"
@@ -288,30 +289,6 @@ test "a quote that's left open is reported there, and not at the next quote" wit
   )
 }
 
-// What a row may be, and its message if that's a mistake. Each kind of mistake is here. Whether a
-// freight bill, a return or a huge delivery is one depends on the item's rows above it.
-table Written  | cells: Str                        | mistake: Str {
-  sale         | "sale,1,,"                        | ""
-  two_lines    | "sale,1,,\"a\nb\""                | ""
-  after_gap    | "sale,1,,\r\n"                    | ""
-  delivery     | "delivery,1,0,D"                  | ""
-  freight      | "freight,,0,D"                    | ""
-  sent_back    | "return,1,0,D"                    | ""
-  huge         | "delivery,5000000000000000000,0," | ""
-  bad_kind     | "theft,1,,"                       | "kind: must be"
-  bad_quantity | "sale,x,,"                        | "quantity: must be a whole number"
-  three_places | "return,1,1.500,"                 | "amount: three digits after the point"
-  misused      | "sale,1,1,"                       | "a sale needs a quantity, and no amount"
-  short        | "sale"                            | "a row has a different number of cells"
-  stray_quote  | "sale,1,,a\"b"                    | "an unquoted cell contains a quote"
-  after_quote  | "sale,1,,\"a\nb\"c"               | "there's text after a cell's closing"
-  bare_cr      | "sale,1,,a\rb"                    | "a CR isn't followed by an LF"
-  latin        | "sale,1,,?"                       | "the list isn't UTF-8 text"
-  latin_below  | "sale,1,,\"a\n?\""                | "the list isn't UTF-8 text"
-}
-
-type Item = rice | oil | salt
-
 // Returns how the message for a row begins, or "" if the row is sound.
 fn mistake_in(row: (Item, Written), above: [(Item, Written)]) -> Str {
   (item, written) = row
@@ -324,12 +301,6 @@ fn mistake_in(row: (Item, Written), above: [(Item, Written)]) -> Str {
     :huge if above.has(row) => "the figures are too large"
     else => written.mistake
   }
-}
-
-// Each ? becomes a byte that isn't UTF-8.
-fn list_of(rows: [(Item, Written)]) -> List<u8> {
-  text = header + rows.map(((item, written)) => "{item.name},{written.cells}\n").join("")
-  text.bytes.replace("?", [0xe9])
 }
 
 fn line_named(message: Str) -> Int? {
@@ -884,57 +855,5 @@ test "blank rows above the header are skipped, and count in line numbers" with s
 test "a list of nothing but blank rows is refused" with scenarios {
   for list in [",,,,", ",,,,\n  \n, ,\n", "\n\n", "\"\n\"\n"] {
     expect avgcost("", list) == refused("the header has no item column, on line 1")
-  }
-}
-
-table BlankCell | text: Str {
-  empty         | ""
-  spaces        | " \t"
-  other_spaces  | "\u{a0}\u{3000}"
-  invisible     | "\u{200b}\u{ad}"
-  quoted        | "\"\""
-  two_lines     | "\" \n\""
-}
-
-// The header may be sound, or have a mistake of its own.
-table Top   | start: Str {
-  sound     | "item,"
-  two_lines | "\"item\n\","
-  misspelt  | "iten,"
-  repeated  | "item,item,"
-  unclosed  | "\"item,"
-  stray     | "it\"em,"
-  latin     | "item?,"
-}
-
-// Returns all that's read from a list, and any mistake, with `shift` added to each line number.
-fn reading_of(list: [u8], shift: Int) -> (List<(Text, List<Entry>)>, Text) {
-  var items = Map<Text, List<Entry>>(), mistake = ""
-  movement_list.read_into(edit items, list) catch e {
-    mistake = match e {
-      csv.ParseError(bad) => "{bad.kind} {bad.line + shift}"
-      csv.RecordError(bad) => "{bad.column} {bad.message} {bad.line + shift}"
-      movement_list.BadLine(bad) => "{bad.message} {bad.line + shift}"
-    }
-  }
-
-  shifted = items.map((name, entries) => {
-    (copy name, entries.map(entry => Entry { ..entry, line: entry.line + shift }))
-  })
-
-  (shifted, mistake)
-}
-
-test "blank rows above the header change nothing but line numbers" (
-  blanks: List<List<BlankCell>>,
-  drawn: Top,
-  rows: List<(Item, Written)>,
-) {
-  for top in [Top.sound, drawn] {
-    list = concat([top.start.bytes.replace("?", [0xe9]), list_of(rows)["item,".size..]])
-    for (mark, ending) in [("", "\n"), ("\u{feff}", "\r\n")] {
-      above = blanks.map(cells => cells.map(cell => cell.text).join(",") + ending).join("")
-      expect reading_of(concat([mark, above, list]), 0) == reading_of(list, above.count("\n"))
-    }
   }
 }

@@ -2,11 +2,31 @@ import random
 import ./helpers { header }
 import ./look_alikes { cell, distinct_names, respelled }
 import ./valuation
+import ./written_rows { Item, Written, list_of }
 
 fn read(list: Str, is_dated: Bool = false) -> Map<Text, List<Entry>> {
   var items = Map<Text, List<Entry>>()
   read_into(edit items, list, is_dated)
   items
+}
+
+// The line on which a list is refused, and why, whichever type the failure has.
+data Mistake { line: Int, reason: Text }
+
+// All that's read from a list, up to any mistake.
+data Reading { items: List<(Text, List<Entry>)>, mistake: Mistake? }
+
+fn reading_of(list: [u8]) -> Reading {
+  var items = Map<Text, List<Entry>>(), mistake: Mistake? = none
+  read_into(edit items, list) catch e {
+    mistake = match e {
+      BadLine(bad) => Mistake { line: bad.line, reason: bad.message }
+      csv.RecordError(bad) => Mistake { line: bad.line, reason: "{bad.column}: {bad.message}" }
+      csv.ParseError(bad) => Mistake { line: bad.line, reason: "{bad.kind}" }
+    }
+  }
+
+  Reading { items: items.map((name, entries) => (name, entries)), mistake }
 }
 
 test "each item gets its own entries, with their lines" {
@@ -170,15 +190,9 @@ table Cells | text: Str {
 
 // Returns each item's books, or its refusal. Lines are left out, since a space may be a line break.
 fn outcome(list: Str) -> List<Text> {
-  items = read(list) catch e {
-    return match e {
-      BadLine(bad) => [bad.message]
-      csv.RecordError(bad) => ["{bad.column}: {bad.message}"]
-      csv.ParseError(bad) => ["{bad.kind}"]
-    }
-  }
-
-  items.map((_, entries) => {
+  reading = reading_of(list)
+  if reading.mistake is some(mistake) { return [mistake.reason] }
+  reading.items.map(((_, entries)) => {
     "{valuation.value(entries).steps.map(step => step.books)}" catch e { "{e.reason}" }
   })
 }
@@ -479,6 +493,50 @@ test "only a delivery with no point is refused for a reference that's money, how
       expect read(list) fails BadLine(bad) and bad.line == 2 and bad.message.contains("comma")
     } else {
       expect read(list).size == 1
+    }
+  }
+}
+
+table BlankCell | text: Str {
+  empty         | ""
+  spaces        | " \t"
+  other_spaces  | "\u{a0}\u{3000}"
+  invisible     | "\u{200b}\u{ad}"
+  quoted        | "\"\""
+  two_lines     | "\" \n\""
+}
+
+// The header may be sound, or have a mistake of its own.
+table Top   | start: Str {
+  sound     | "item,"
+  two_lines | "\"item\n\","
+  misspelt  | "iten,"
+  repeated  | "item,item,"
+  unclosed  | "\"item,"
+  stray     | "it\"em,"
+  latin     | "item?,"
+}
+
+fn Reading.moved_down(take self, lines: Int) -> Reading {
+  for edit item in @items {
+    for edit entry in item.1 { entry.line += lines }
+  }
+
+  if edit @mistake is some(mistake) { mistake.line += lines }
+  self
+}
+
+test "blank rows above the header change nothing but line numbers" (
+  blanks: List<List<BlankCell>>,
+  drawn: Top,
+  rows: List<(Item, Written)>,
+) {
+  for top in [Top.sound, drawn] {
+    list = concat([top.start.bytes.replace("?", [0xe9]), list_of(rows)["item,".size..]])
+    for (mark, ending) in [("", "\n"), ("\u{feff}", "\r\n")] {
+      above = blanks.map(cells => cells.map(cell => cell.text).join(",") + ending).join("")
+      expect reading_of(concat([mark, above, list]))
+        == reading_of(list).moved_down(above.count("\n"))
     }
   }
 }
