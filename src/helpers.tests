@@ -67,3 +67,29 @@ pub fn compounding(rounds: Int) -> List<Event> {
   for _ in 0..rounds { events.append([:sell(9), :buy(9, 0)]) }
   events
 }
+
+pub fn csv_cells(moved: Movement) -> Text {
+  match moved {
+    :delivery(quantity, cost, reference) => "delivery,{quantity},{cost},{reference}"
+    :sale(quantity) => "sale,{quantity},,"
+    :supplier_return(quantity, credit, reference) => "return,{quantity},{credit},{reference}"
+    :freight(bill, reference) => "freight,,{bill},{reference}"
+  }
+}
+
+// Writes a list in which the items take turns, and returns it with each item's entries.
+pub fn mixed_list(items: [List<Event>]) -> (Text, Map<Text, List<Entry>>) {
+  histories = items.map(events => movements_of(events))
+  var list = "{header}", line = 1, entries = Map<Text, List<Entry>>()
+  for turn in 0..histories.sum(history => history.size) {
+    for index, history in histories {
+      moved = history.get(turn) else continue
+      name = "item{histories.size - index}"  // The names aren't in order.
+      line += 1
+      list.add("{name},{csv_cells(moved)}\n")
+      entries.get_or_insert(name, []).push(Entry { line, movement: moved })
+    }
+  }
+
+  (list, entries)
+}

@@ -1,26 +1,30 @@
 // These tests run the real main, and the real Python, on a simulated machine.
 import server/scenarios { CommandResult, run_command, start_command }
-import ./helpers { Event, compounding, dated_header, header, movements_of }
+import ./helpers { Event, compounding, csv_cells, dated_header, header, mixed_list, movements_of }
 import ./movement { Books, Entry, Money, Movement }
 import ./old_routine { OldRoutine }
 import ./plain_report
-import ./written_rows { Item, Written, list_of }
 
-const sample: Str = embed "../sample/movements.csv"
+pub const sample: Str = embed "../sample/movements.csv"
 const summary: Str = embed "../sample/summary.txt"
 const traces: Str = embed "../sample/traces.txt"
 
 // Runs the tool on a machine that has `files`, with `input` as its standard input.
-fn avgcost(args: Str, input: [u8] = [], files: [(Str, [u8])] = []) -> CommandResult {
+pub fn avgcost(args: Str, input: [u8] = [], files: [(Str, [u8])] = []) -> CommandResult {
   var ran = CommandResult {}
   scenarios.run(main, autostart: false, files: files, () => { ran = run_command(args, input) })
   ran
 }
 
-fn printed(tables: Str) -> CommandResult { CommandResult { stdout: "{tables}\n" } }
+pub fn printed(tables: Str) -> CommandResult { CommandResult { stdout: "{tables}\n" } }
 
-fn refused(message: Str) -> CommandResult {
+pub fn refused(message: Str) -> CommandResult {
   CommandResult { exit_code: 1, stderr: "avgcost: {message}\n" }
+}
+
+pub fn line_named(message: Str) -> Int? {
+  (_, rest) = message.cut_text(", on line ")
+  (try (try rest).words().first()).to_int()
 }
 
 test "the sample is valued from a file or from standard input" with scenarios {
@@ -55,16 +59,6 @@ test "old figures that overflow are marked, and the new ones are printed" with s
   expect traced.contains("23 delivery of 1,000 for 1,000.00 1 too large 1.0000 too large 11,000.00")
 }
 
-test "a mistake in the list is reported with its line, and nothing is printed" with scenarios {
-  expect avgcost("", sample + "oil,sale,0,,") == refused("quantity: must be at least 1, on line 13")
-  expect avgcost("", sample + "oil,sale,1,9.99,")
-    == refused("a sale needs a quantity, and no amount, on line 13")
-  expect avgcost("", sample + "oil,freight,,1,D1")
-    == refused("no earlier delivery of this item has that reference, on line 13")
-  expect avgcost("", sample + "oil,sale")
-    == refused("a row has a different number of cells than the header, on line 13")
-}
-
 test "a file that can't be read as text is refused" with scenarios {
   expect avgcost("x")
     == CommandResult { exit_code: 2, stderr: "avgcost: \"x\": no such file or folder\n" }
@@ -89,32 +83,6 @@ test "a reader that goes away ends the tool with 141" with scenarios {
     process.close_output()
     expect process.wait_for_exit(1m) == 141
   })
-}
-
-fn csv_cells(moved: Movement) -> Text {
-  match moved {
-    :delivery(quantity, cost, reference) => "delivery,{quantity},{cost},{reference}"
-    :sale(quantity) => "sale,{quantity},,"
-    :supplier_return(quantity, credit, reference) => "return,{quantity},{credit},{reference}"
-    :freight(bill, reference) => "freight,,{bill},{reference}"
-  }
-}
-
-// Writes a list in which the items take turns, and returns it with each item's entries.
-fn mixed_list(items: [List<Event>]) -> (Text, Map<Text, List<Entry>>) {
-  histories = items.map(events => movements_of(events))
-  var list = "{header}", line = 1, entries = Map<Text, List<Entry>>()
-  for turn in 0..histories.sum(history => history.size) {
-    for index, history in histories {
-      moved = history.get(turn) else continue
-      name = "item{histories.size - index}"  // The names aren't in order.
-      line += 1
-      list.add("{name},{csv_cells(moved)}\n")
-      entries.get_or_insert(name, []).push(Entry { line, movement: moved })
-    }
-  }
-
-  (list, entries)
 }
 
 fn check_printed(items: [List<Event>]) {
@@ -184,171 +152,6 @@ test "a return's reference changes nothing unless it names an earlier delivery" 
 
   ran = avgcost("--months --trace", blank)
   expect ran.exit_code == 0 and avgcost("--months --trace", noted) == ran
-}
-
-test "an accent that's encoded another way doesn't make another item" with scenarios {
-  expected = """
-    Item   Routine  Quantity  Unit cost  Stock value  Goods gone  Money spent
-    caf\u{e9}   old             0          -         0.00       20.00
-           new             0          -         0.00       20.00        20.00
-    Total  old                                  0.00       20.00
-           new                                  0.00       20.00        20.00
-
-    Item   First divergence  Profit overstated then  At the end
-    caf\u{e9}   none
-    Total                                                  0.00
-    """
-  expect avgcost("", header + "caf\u{e9},delivery,10,20.00,\ncafe\u{301},sale,10,,\n")
-    == printed(expected)
-}
-
-test "invisible characters and odd spaces don't make another item or reference" with scenarios {
-  list = header + """
-    brown rice,delivery,10,20.00,D\u{200b}1
-    brown\u{a0}rice,freight,,5.00,D1
-    \u{feff}brown  rice,sale,2,,
-    brown ri\u{ad}ce \u{200b},sale,3,,
-    """
-  expected = """
-    Item        Routine  Quantity  Unit cost  Stock value  Goods gone  Money spent
-    brown rice  old             5     2.5000        12.50       12.50
-                new             5     2.5000        12.50       12.50        25.00
-    Total       old                                 12.50       12.50
-                new                                 12.50       12.50        25.00
-
-    Item        First divergence  Profit overstated then  At the end
-    brown rice  none
-    Total                                                       0.00
-    """
-  expect avgcost("", list) == printed(expected)
-}
-
-test "a name of spaces and invisible characters is blank" with scenarios {
-  expect avgcost("", header + "rice,delivery,10,20.00,\n\u{200b} \u{200b},sale,1,,\n")
-    == refused("item: can't be blank, on line 3")
-}
-
-test "names that differ in case or in a superscript are different items" with scenarios {
-  list = header + """
-    rice,delivery,10,12.5000,
-    Rice,delivery,1,1.00,
-    m2,delivery,2,3.00,
-    m\u{b2},delivery,4,5.00,
-    """
-  expected = """
-    Item   Routine  Quantity  Unit cost  Stock value  Goods gone  Money spent
-    rice   old            10     1.2500        12.50        0.00
-           new            10     1.2500        12.50        0.00        12.50
-    Rice   old             1     1.0000         1.00        0.00
-           new             1     1.0000         1.00        0.00         1.00
-    m2     old             2     1.5000         3.00        0.00
-           new             2     1.5000         3.00        0.00         3.00
-    m\u{b2}     old             4     1.2500         5.00        0.00
-           new             4     1.2500         5.00        0.00         5.00
-    Total  old                                 21.50        0.00
-           new                                 21.50        0.00        21.50
-
-    Item   First divergence  Profit overstated then  At the end
-    rice   none
-    Rice   none
-    m2     none
-    m\u{b2}     none
-    Total                                                  0.00
-    """
-  expect avgcost("", list) == printed(expected)
-}
-
-test "an amount of 1.500 is refused, since it may mean fifteen hundred" with scenarios {
-  expect avgcost("", header + "rice,delivery,10,20.00,\nrice,delivery,1000,1.500,\n") == refused(
-    "amount: three digits after the point are ambiguous, so write 1500 or 1.50, on line 3"
-  )
-}
-
-test "a stray quote doesn't hide a bad cell above it" with scenarios {
-  expect avgcost("", header + "rice,delivery,x,20.00,\nri\"ce,sale,1,,\n")
-    == refused("quantity: must be a whole number, on line 2")
-}
-
-test "one item's mistake doesn't hide another's above it" with scenarios {
-  list = header + "rice,delivery,10,20.00,A\noil,freight,,1.00,B\nrice,freight,,1.00,C\n"
-  for ending in ["", "rice,sale,x,,\n"] {
-    expect avgcost("", list + ending)
-      == refused("no earlier delivery of this item has that reference, on line 3")
-  }
-}
-
-test "a byte that isn't UTF-8 doesn't hide a bad cell above it" with scenarios {
-  expect avgcost("", concat([header, "rice,sale,x,,\ncaf", [0xe9], ",sale,1,,"]))
-    == refused("quantity: must be a whole number, on line 2")
-}
-
-test "a quote that's left open is reported there, and not at the next quote" with scenarios {
-  expect avgcost("", header + "\"rice,sale,1,,\noil,sale,1,,\n\"salt\",sale,1,,\n") == refused(
-    "there's text after a cell's closing quote, on line 2"
-      + " (a quote inside a quoted cell has to be doubled)"
-  )
-}
-
-// Returns how the message for a row begins, or "" if the row is sound.
-fn mistake_in(row: (Item, Written), above: [(Item, Written)]) -> Str {
-  (item, written) = row
-  deliveries = above.count(earlier => earlier == (item, :delivery))
-  match written {
-    :freight if deliveries == 0 => "no earlier delivery of this item"
-    :freight | :sent_back if deliveries > 1 => "more than one delivery of this item"
-    :sent_back if above.find((item, :delivery)) is some(at) and above[at..].has(row) =>
-      "more units are sent back against that delivery"
-    :huge if above.has(row) => "the figures are too large"
-    else => written.mistake
-  }
-}
-
-fn line_named(message: Str) -> Int? {
-  (_, rest) = message.cut_text(", on line ")
-  (try (try rest).words().first()).to_int()
-}
-
-test "the earliest mistake is reported, until all are mended" (drawn: [(Item, Written); 10])
-    with scenarios {
-  var rows: List<(Item, Written)> = copy drawn[..], at = 0
-  while at < rows.size {
-    mistake = mistake_in(rows[at], rows[..at])
-    if mistake.is_empty() {
-      at += 1
-      continue
-    }
-
-    ran = avgcost("", list_of(rows))
-    expect ran.exit_code == 1 and ran.stdout == "" and ran.stderr.starts_with("avgcost: {mistake}")
-    expect line_named(ran.stderr) == list_of(rows[..at]).count(byte => byte == '\n') + 1
-    _ = rows.remove(at)
-  }
-
-  expect avgcost("", list_of(rows)).exit_code == 0
-}
-
-table Damage | byte: u8 {
-  quote      | '"'
-  comma      | ','
-  line_break | '\n'
-  cr         | '\r'
-  letter     | 'x'
-  zero       | '0'
-  latin      | 0xe9
-}
-
-// Unlike the last test, this one knows nothing of what the mistakes are.
-test "however a list is damaged, the lines above its refusal are accepted on their own" (
-  damages: [(u16, Damage); 4],
-) with scenarios {
-  var list = copy sample.bytes
-  for (position, damage) in damages { list.insert(Int(position) * 31 % list.size, damage.byte) }
-  ran = avgcost("", list)
-  if ran.exit_code == 0 { return }
-  line = line_named(ran.stderr) else panic("no line is named by {ran.stderr}")
-  above = list.split('\n').list().first_items(line - 1).flat_map(row => concat([row, "\n"]))
-  if above.all(byte => byte is ',' | '"' | '\r' | '\n') { return }  // The header has the mistake.
-  expect avgcost("", above).stderr == ""
 }
 
 test "a late delivery's correction is moved to its sale's month" with scenarios {
@@ -726,134 +529,5 @@ test "a return past its delivery's units, or on several deliveries, is refused" 
       == refused("more units are sent back against that delivery than it brought, on line 5")
     expect avgcost("", ambiguous + ending)
       == refused("more than one delivery of this item has that reference, on line 4")
-  }
-}
-
-test "a return is refused if the reference column has another heading" with scenarios {
-  list = """
-    item,kind,quantity,amount,ref
-    rice,delivery,100,100.00,D1
-    rice,delivery,10,1000.00,D2
-    rice,return,10,1000.00,D2
-    """
-  expect avgcost("", list)
-    == refused("a return needs a reference column, though its cell may be blank, on line 4")
-}
-
-table Heading | text: Str {
-  short       | "ref"
-  plural      | "references"
-  invisible   | "reference\u{200b}"
-  unrelated   | "note"
-  untitled    | ""
-}
-
-test "without its reference column, a list keeps its figures or is refused where it needs one" (
-  events: [Event; 4],
-  heading: Heading,
-) with scenarios {
-  (list, _) = mixed_list([copy events[..]])
-  needs_one = movements_of(events).find_where(moved => moved is not :delivery(..) | :sale(_))
-  renamed = list.replace("reference", heading.text)
-  left_out = list.lines().map(line => "{line.cut_last(',').0}\n").join("")
-  for without in [renamed, left_out] {
-    ran = avgcost("--trace", without)
-    if needs_one is some(at) {
-      expect ran.exit_code == 1 and ran.stdout == "" and ran.stderr.contains("reference")
-      expect line_named(ran.stderr) == at + 2
-    } else {
-      expect ran.exit_code == 0 and ran == avgcost("--trace", list)
-    }
-  }
-}
-
-const open_quote =
-  "a quote may have been left open, since the row has a line break and commas for another row"
-
-test "ditto marks are refused at the first row that has one" with scenarios {
-  notes_last = """
-    item,kind,quantity,amount,reference,note
-    rice,delivery,10,20.00,D1,Corner shop
-    rice,sale,1,,,"
-    rice,sale,2,,,"
-    rice,sale,3,,,
-    """
-  notes_first = """
-    note,item,kind,quantity,amount
-    Shop,rice,delivery,10,20.00
-    Shop,rice,sale,1,
-    ",rice,sale,1,
-    Cafe,rice,sale,2,
-    ",rice,sale,3,
-    """
-  expect avgcost("", notes_last) == refused("{open_quote}, on line 3")
-  expect avgcost("", notes_first) == refused("{open_quote}, on line 4")
-}
-
-// What's printed for 10 rice at 20.00, a sale of 15, and 10 more at 30.00 on that line.
-fn settled_on(line: Int) -> CommandResult {
-  expected = """
-    Item   Routine  Quantity  Unit cost  Stock value  Goods gone  Money spent
-    rice   old             5     4.0000        20.00       30.00
-           new             5     3.0000        15.00       35.00        50.00
-    Total  old                                 20.00       30.00
-           new                                 15.00       35.00        50.00
-
-    Item   First divergence                  Profit overstated then  At the end
-    rice   line {line}: delivery of 10 for 30.00                    5.00        5.00
-    Total                                                                  5.00
-    """
-  printed(expected)
-}
-
-test "a note may have several lines, or many commas" with scenarios {
-  list = """
-    item,kind,quantity,amount,note
-    rice,delivery,10,20.00,"Unit 4, Mill Lane,
-    back door, ring twice"
-    rice,sale,15,,"a, b, c, d, e, f"
-    rice,delivery,10,30.00,
-    """
-  expect avgcost("", list) == settled_on(5)
-}
-
-test "a delivery with a comma in a number is refused" with scenarios {
-  message = "a number may have a comma in it, since the reference looks like money"
-    + " (if the row is right, write its amount with cents)"
-  expect avgcost("", header + "rice,delivery,5,10.00,D1\nrice,delivery,10,1,000.00\n")
-    == refused("{message}, on line 3")
-  expect avgcost("", header + "rice,delivery,1,000,20.00\n") == refused("{message}, on line 2")
-}
-
-test "a reference may be a number, or look like money beside cents or on a return" with scenarios {
-  list = header + """
-    rice,delivery,10,20.00,2026.01
-    rice,delivery,10,40,1001
-    rice,delivery,10,30,2026.1
-    rice,return,2,6,12.50
-    """
-  expected = """
-    Item   Routine  Quantity  Unit cost  Stock value  Goods gone  Money spent
-    rice   old            28     3.0000        84.00        0.00
-           new            28     3.0000        84.00        0.00        84.00
-    Total  old                                 84.00        0.00
-           new                                 84.00        0.00        84.00
-
-    Item   First divergence  Profit overstated then  At the end
-    rice   none
-    Total                                                  0.00
-    """
-  expect avgcost("", list) == printed(expected)
-}
-
-test "blank rows above the header are skipped, and count in line numbers" with scenarios {
-  rows = "rice,delivery,10,20.00,D1\nrice,sale,15,,\nrice,delivery,10,30.00,D2\n"
-  expect avgcost("", ",,,,\n{header}{rows}") == settled_on(5)
-  expect avgcost("", ",,,,\n  \n, ,\n{header}{rows}") == settled_on(7)
-}
-
-test "a list of nothing but blank rows is refused" with scenarios {
-  for list in [",,,,", ",,,,\n  \n, ,\n", "\n\n", "\"\n\"\n"] {
-    expect avgcost("", list) == refused("the header has no item column, on line 1")
   }
 }
