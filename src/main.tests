@@ -34,8 +34,8 @@ test "the sample is valued from a file or from standard input" with scenarios {
 }
 
 test "a file that can't be read as text is refused" with scenarios {
-  expect avgcost("x")
-    == CommandResult { exit_code: 2, stderr: "avgcost: \"x\": no such file or folder\n" }
+  expect avgcost("missing.csv")
+    == CommandResult { exit_code: 2, stderr: "avgcost: \"missing.csv\": no such file or folder\n" }
   latin = concat([header, "caf", [0xe9], ",sale,1,,"])
   expect avgcost("in", files: [("in", latin)]) == refused("the list isn't UTF-8 text, on line 2")
   utf16: [u8] = [0xff, 0xfe, 'i', 0, '\r', 0, '\n', 0]
@@ -64,6 +64,41 @@ test "--trace adds a table for each item that diverges" with scenarios {
     == CommandResult { stdout: "{summary}\n{traces}" }
 }
 
+test "a trace shows each correction, rounded by its delivery's running total" with scenarios {
+  list = header + """
+    pins,sale,1,,
+    pins,sale,1,,
+    pins,sale,1,,
+    pins,sale,2,,
+    pins,delivery,3,10.00,
+    pins,delivery,7,0.10,
+    """
+  expected = """
+    Item   Routine  Quantity  Unit cost  Stock value  Goods gone  Money spent
+    pins   old             5     2.0200        10.10        0.00
+           new             5     0.0140         0.07       10.03        10.10
+    Total  old                                 10.10        0.00
+           new                                  0.07       10.03        10.10
+
+    Item   First divergence                 Profit overstated then  At the end
+    pins   line 6: delivery of 3 for 10.00                   10.00       10.03
+    Total                                                                10.03
+
+    Line  pins                                  Quantity  Old unit cost  New unit cost  Old gone  New gone  Profit overstated
+       2  sale of 1                                   -1         0.0000         0.0000      0.00      0.00               0.00
+       3  sale of 1                                   -2         0.0000         0.0000      0.00      0.00               0.00
+       4  sale of 1                                   -3         0.0000         0.0000      0.00      0.00               0.00
+       5  sale of 2                                   -5         0.0000         0.0000      0.00      0.00               0.00
+     * 6  delivery of 3 for 10.00                     -2        -5.0000         0.0000      0.00     10.00              10.00
+            corrects 1 of line 2: 0.00 to 3.33
+            corrects 1 of line 3: 0.00 to 3.34
+            corrects 1 of line 4: 0.00 to 3.33
+       7  delivery of 7 for 0.10                       5         2.0200         0.0140      0.00     10.03              10.03
+            corrects 2 of line 5: 0.00 to 0.03
+    """
+  expect avgcost("--trace", list) == printed(expected)
+}
+
 test "a list with no movements has totals of zero" with scenarios {
   expect avgcost("", header).stdout
     .words()
@@ -84,6 +119,28 @@ test "old figures that overflow are marked, and the new ones are printed" with s
 
   traced = avgcost("--trace", list).stdout.words().list().join(" ")
   expect traced.contains("23 delivery of 1,000 for 1,000.00 1 too large 1.0000 too large 11,000.00")
+}
+
+test "one item's overflow hides the old totals, but not another item's lines" with scenarios {
+  list = header
+    + "x,sale,1000,,\nx,delivery,1001,1001.00,\n"
+    + "x,sale,1000,,\nx,delivery,1000,1000.00,\n".repeat(7)
+    + "oil,delivery,4,10.00,\n"
+  expected = """
+    Item   Routine   Quantity  Unit cost  Stock value  Goods gone  Money spent
+    x      old      too large  too large    too large   too large
+           new              1     1.0000         1.00    8,000.00     8,001.00
+    oil    old              4     2.5000        10.00        0.00
+           new              4     2.5000        10.00        0.00        10.00
+    Total  old                              too large   too large
+           new                                  11.00    8,000.00     8,011.00
+
+    Item   First divergence                        Profit overstated then  At the end
+    x      line 3: delivery of 1,001 for 1,001.00                1,000.00   too large
+    oil    none
+    Total                                                                   too large
+    """
+  expect avgcost("", list) == printed(expected)
 }
 
 fn check_printed(items: [List<Event>]) {

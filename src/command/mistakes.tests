@@ -14,6 +14,11 @@ test "a mistake in the list is reported with its line, and nothing is printed" w
     == refused("a row has a different number of cells than the header, on line 13")
 }
 
+test "a sale with an amount is refused" with scenarios {
+  expect avgcost("", header + "rice,delivery,10,20.00,D1\nrice,sale,1,5.00,\n")
+    == refused("a sale needs a quantity, and no amount, on line 3")
+}
+
 test "a stray quote doesn't hide a bad cell above it" with scenarios {
   expect avgcost("", header + "rice,delivery,x,20.00,\nri\"ce,sale,1,,\n")
     == refused("quantity: must be a whole number, on line 2")

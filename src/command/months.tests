@@ -104,11 +104,18 @@ test "a cost for a closed month is posted to the earliest open one" with scenari
 
 test "an empty list's months have only their Total line" with scenarios {
   expected = """
+    Item   Routine  Quantity  Unit cost  Stock value  Goods gone  Money spent
+    Total  old                                  0.00        0.00
+           new                                  0.00        0.00         0.00
+
+    Item   First divergence  Profit overstated then  At the end
+    Total                                                  0.00
+
     Month  Money spent  Stock value  Goods gone  Moved  Restated gone  Old gone  Profit overstated
     Total         0.00                     0.00   0.00           0.00      0.00               0.00
     """
-  expect avgcost("--months", dated_header).stdout
-    == "{avgcost("", dated_header).stdout}\n{expected}\n"
+  expect avgcost("--months", dated_header) == printed(expected)
+  expect expected.starts_with(avgcost("", dated_header).stdout + "\nMonth")
 }
 
 test "unsettled sales and returns are listed before the traces" with scenarios {

@@ -4,6 +4,37 @@ import server/scenarios { CommandResult }
 import ../helpers { Event, header, mixed_list, movements_of }
 import ../main { avgcost, line_named, printed, refused }
 
+test "a spreadsheet's export is read, whatever its other columns hold" with scenarios {
+  list = [
+    "\u{feff}Date, AMOUNT ,\"Typed\r\n",
+    "by\",Item,Reference,Kind,Quantity,date\r\n",
+    "5 Jan,20.00,AB,rice,D1,delivery,10,\r\n",
+    ",,,,,,,\r\n",
+    "2026-02-30,,AB,rice,,sale,15,x\r\n",
+    ",30.00,CD,rice,D2,delivery,10,\r\n",
+    "1999-01-01,4.00,CD,rice,D2,freight,,\r\n",
+  ].join("")
+  expected = """
+    Item   Routine  Quantity  Unit cost  Stock value  Goods gone  Money spent
+    rice   old             5     4.8000        24.00       30.00
+           new             5     3.4000        17.00       37.00        54.00
+    Total  old                                 24.00       30.00
+           new                                 17.00       37.00        54.00
+
+    Item   First divergence                  Profit overstated then  At the end
+    rice   line 6: delivery of 10 for 30.00                    5.00        7.00
+    Total                                                                  7.00
+
+    Line  rice                                    Quantity  Old unit cost  New unit cost  Old gone  New gone  Profit overstated
+       3  delivery of 10 for 20.00                      10         2.0000         2.0000      0.00      0.00               0.00
+       5  sale of 15                                    -5         2.0000         2.0000     30.00     30.00               0.00
+     * 6  delivery of 10 for 30.00                       5         4.0000         3.0000     30.00     35.00               5.00
+            corrects 5 of line 5: 10.00 to 15.00
+       7  freight of 4.00 on D2                          5         4.8000         3.4000     30.00     37.00               7.00
+    """
+  expect avgcost("--trace export.csv", files: [("export.csv", list)]) == printed(expected)
+}
+
 test "an amount of 1.500 is refused, since it may mean fifteen hundred" with scenarios {
   expect avgcost("", header + "rice,delivery,10,20.00,\nrice,delivery,1000,1.500,\n") == refused(
     "amount: three digits after the point are ambiguous, so write 1500 or 1.50, on line 3"
@@ -98,6 +129,16 @@ test "ditto marks are refused at the first row that has one" with scenarios {
     """
   expect avgcost("", notes_last) == refused("{open_quote}, on line 3")
   expect avgcost("", notes_first) == refused("{open_quote}, on line 4")
+}
+
+test "a row that shares a hidden row's commas between its cells is refused" with scenarios {
+  list = """
+    item,kind,quantity,amount,reference,customer,note
+    rice,delivery,10,20.00,D1,,
+    rice,sale,1,,,",urgent
+    rice,sale,2,,",","
+    """
+  expect avgcost("", list) == refused("{open_quote}, on line 3")
 }
 
 // What's printed for 10 rice at 20.00, a sale of 15, and 10 more at 30.00 on that line.

@@ -134,6 +134,49 @@ test "a return costs the average if it names no delivery, or is for more than th
   expect avgcost("--trace", list) == printed(expected)
 }
 
+test "a return takes all of a shelf that it empties, and never more than a shelf is worth"
+    with scenarios {
+  list = header + """
+    tea,delivery,10,10.00,T1
+    tea,delivery,10,30.00,T2
+    tea,sale,10,,
+    tea,return,10,30.00,T2
+    tea,sale,1,,
+    rice,delivery,100,100.00,D1
+    rice,delivery,10,1000.00,D2
+    rice,sale,50,,
+    rice,return,10,1000.00,D2
+    """
+  expected = """
+    Item   Routine  Quantity  Unit cost  Stock value  Goods gone  Money spent
+    tea    old            -1    12.0000       -12.00       22.00
+           new            -1     2.0000        -2.00       12.00        10.00
+    rice   old            50    -8.0000      -400.00      500.00
+           new            50     0.0000         0.00      100.00       100.00
+    Total  old                               -412.00      522.00
+           new                                 -2.00      112.00       110.00
+
+    Item   First divergence                          Profit overstated then  At the end
+    tea    line 5: return of 10 for 30.00 on T2                      -10.00      -10.00
+    rice   line 10: return of 10 for 1,000.00 on D2                 -400.00     -400.00
+    Total                                                                       -410.00
+
+    Line  tea                           Quantity  Old unit cost  New unit cost  Old gone  New gone  Profit overstated
+       2  delivery of 10 for 10.00            10         1.0000         1.0000      0.00      0.00               0.00
+       3  delivery of 10 for 30.00            20         2.0000         2.0000      0.00      0.00               0.00
+       4  sale of 10                          10         2.0000         2.0000     20.00     20.00               0.00
+     * 5  return of 10 for 30.00 on T2         0              -              -     20.00     10.00             -10.00
+       6  sale of 1                           -1        12.0000         2.0000     22.00     12.00             -10.00
+
+    Line  rice                             Quantity  Old unit cost  New unit cost  Old gone  New gone  Profit overstated
+       7  delivery of 100 for 100.00            100         1.0000         1.0000      0.00      0.00               0.00
+       8  delivery of 10 for 1,000.00           110        10.0000        10.0000      0.00      0.00               0.00
+       9  sale of 50                             60        10.0000        10.0000    500.00    500.00               0.00
+    * 10  return of 10 for 1,000.00 on D2        50        -8.0000         0.0000    500.00    100.00            -400.00
+    """
+  expect avgcost("--trace", list) == printed(expected)
+}
+
 test "a return's difference stays in its own month, and freight still goes oldest first"
     with scenarios {
   list = dated_header + """
