@@ -6,6 +6,7 @@ import csv
 import io
 import system
 import ./comparison { Comparison }
+import ./csv_rows
 import ./ledger { ClosingDay }
 import ./movement { Entry }
 import ./movement_list
@@ -54,7 +55,7 @@ fn run(options: Options) {
     message = match e {
       csv.ParseError(bad) => "{bad}"
       csv.RecordError(bad) => "{bad}"
-      movement_list.BadLine(bad) => "{bad.message}, on line {bad.line}"
+      csv_rows.BadLine(bad) => "{bad.message}, on line {bad.line}"
       valuation.Refused(bad) => "{bad.reason.message}, on line {bad.line}"
     }
 
