@@ -54,7 +54,7 @@ fn by_month_of_sale(settlements: [Settlement], entries: [Entry]) -> List<Part> {
 // Some of a delivery's units, and the month in which they left.
 data Departure { month: Month, quantity: Count }
 
-// Shares a cost in proportion to the units. It's the running total that's rounded.
+// Shares a cost in proportion to the units.
 fn spread(cost: Amount, departures: [Departure]) -> List<Part> {
   claim result.size == departures.size
   claim every at, part in result {
@@ -71,7 +71,7 @@ fn spread(cost: Amount, departures: [Departure]) -> List<Part> {
     invariant parts.size == done and units == units_in(departures[..done])
     invariant has_its_share(parts, cost, departures)
 
-    amount = gone.cost_of(units + departure.quantity) - gone.cost_of(units)
+    amount = gone.cost_of_next(units, departure.quantity)
     parts.push(Part { month: departure.month, amount })
     units += departure.quantity
   }

@@ -9,13 +9,24 @@ pub type Count = Int where it >= 0
 pub data Lot { quantity: Count = 0, cost: Amount = 0 }
 
 // Returns some units' share of the cost, to the nearest cent.
-pub fn Lot.cost_of(self, quantity: Count) -> Amount {
+fn Lot.cost_of(self, quantity: Count) -> Amount {
   require quantity <= @quantity
 
   claim result == share(@cost, quantity, @quantity)
 
   if quantity == 0 { return 0 }
   @cost.mul_div(quantity, @quantity, :half_up) else never
+}
+
+// Returns what some more units cost, after `taken` have gone. It's the running total that's
+// rounded, so that one part's rounding can't pile up on the next, and all the parts add up to the
+// cost.
+pub fn Lot.cost_of_next(self, taken: Count, quantity: Count) -> Amount {
+  require quantity <= @quantity - taken
+
+  claim result == share(@cost, taken + quantity, @quantity) - share(@cost, taken, @quantity)
+
+  @cost_of(taken + quantity) - @cost_of(taken)
 }
 
 // Removes some units, with their share of the cost to the nearest cent, and returns them.
@@ -65,6 +76,12 @@ test "the last units take the cents that are left" {
   expect lot.split_off(1).cost == 3.34
   expect lot.split_off(1).cost == 3.33
   expect lot == Lot {}
+}
+
+test "parts that are costed by the running total add up to the cost" {
+  lot = Lot { quantity: 7, cost: 0.10 }
+  expect [lot.cost_of_next(0, 1), lot.cost_of_next(1, 1), lot.cost_of_next(2, 5)]
+    == [0.01, 0.02, 0.07]
 }
 
 test "half a cent goes up" {

@@ -153,15 +153,13 @@ pub fn Stock.send_back(edit self, line: Int, quantity: Quantity, reference: Str)
   cost
 }
 
-// It's the running total that's rounded, so that all of a delivery's units cost just its amount.
 fn Delivery.cost_of_next_return(self, quantity: Quantity) -> Amount {
   require quantity <= @quantity - @returned
 
   claim result
     == lot.share(@cost, @returned + quantity, @quantity) - lot.share(@cost, @returned, @quantity)
 
-  goods = Lot { quantity: @quantity, cost: @cost }
-  goods.cost_of(@returned + quantity) - goods.cost_of(@returned)
+  Lot { quantity: @quantity, cost: @cost }.cost_of_next(@returned, quantity)
 }
 
 // Settles the oldest provisional sales at the delivery's own cost, and shelves what's left of it.
@@ -247,8 +245,7 @@ pub fn Stock.add_freight(edit self, bill: Amount, reference: Str) -> Amount {
   freight.cost
 }
 
-// Settles `needed` units from the delivery. It's their running total that's rounded, so that one
-// sale's rounding can't pile up on the next.
+// Settles `needed` units from the delivery.
 fn Stock.settle(edit self, delivery: Lot, needed: Count) -> List<Settlement> {
   require needed <= @shortfall.quantity, needed <= delivery.quantity
 
@@ -268,7 +265,7 @@ fn Stock.settle(edit self, delivery: Lot, needed: Count) -> List<Settlement> {
     var oldest = @unsettled.pop_front() else panic("the shortfall is made of unsettled sales")
     quantity = min(needed - settled, oldest.goods.quantity)
     provisional_cost = oldest.goods.split_off(quantity).cost
-    actual_cost = delivery.cost_of(settled + quantity) - delivery.cost_of(settled)
+    actual_cost = delivery.cost_of_next(settled, quantity)
     settlements.push(Settlement { line: oldest.line, quantity, provisional_cost, actual_cost })
 
     settled += quantity
