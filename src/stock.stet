@@ -135,8 +135,7 @@ pub fn Stock.send_back(edit self, line: Int, quantity: Quantity, reference: Str)
   // A return that the shelf covers never leaves anything waiting, or goods worth less than nothing.
   claim if succeeds and quantity <= old @shelf.quantity { @unsettled.is_empty() and @value() >= 0 }
 
-  named = @deliveries.get(reference) else return @remove(line, quantity)
-  :one(delivery) = named else fail Refusal.ambiguous_delivery
+  delivery = @delivery_named(reference) else return @remove(line, quantity)
   if quantity > delivery.quantity - delivery.returned { fail Refusal.too_many_returned }
 
   // Sales leave at the average, so the shelf may no longer hold what this delivery cost. It can't
@@ -151,6 +150,13 @@ pub fn Stock.send_back(edit self, line: Int, quantity: Quantity, reference: Str)
 
   @deliveries[reference] = :one(Delivery { ..delivery, returned: delivery.returned + quantity })
   cost
+}
+
+// Returns none if no delivery has the reference, and fails if several do.
+fn Stock.delivery_named(self, reference: Str) -> Delivery? {
+  named = try @deliveries.get(reference)
+  :one(delivery) = named else fail Refusal.ambiguous_delivery
+  delivery
 }
 
 fn Delivery.cost_of_next_return(self, quantity: Quantity) -> Amount {
@@ -179,7 +185,7 @@ pub fn Stock.receive(
   claim if succeeds { @quantity() == old @quantity() + quantity }
   claim if succeeds and @quantity() <= 0 { @average() == Lot { quantity, cost } }
   claim if succeeds {
-    settles_oldest_first(old @unsettled.items(), result, @unsettled.items())
+    takes_from_front(old @unsettled.items(), result, @unsettled.items())
   }
 
   // It settles as many units as it can, and each sale takes its own share of what they cost.
@@ -232,8 +238,7 @@ pub fn Stock.add_freight(edit self, bill: Amount, reference: Str) -> Amount {
   claim if succeeds { @value() >= old @value() }
   claim if succeeds and @quantity() == @received { result == 0 }
 
-  named = @deliveries.get(reference) else fail Refusal.unknown_delivery
-  :one(delivery) = named else fail Refusal.ambiguous_delivery
+  delivery = @delivery_named(reference) else fail Refusal.unknown_delivery
 
   // Goods are taken to leave oldest first, so the shelf holds the later deliveries before this one.
   received_since = @received - delivery.received
@@ -252,14 +257,14 @@ fn Stock.settle(edit self, delivery: Lot, needed: Count) -> List<Settlement> {
   claim identical(self, Stock { ..old self, unsettled: @unsettled, shortfall: @shortfall })
   claim @shortfall.quantity == old @shortfall.quantity - needed
   claim @shortfall.cost + total_provisional(result) == old @shortfall.cost
-  claim settles_oldest_first(old @unsettled.items(), result, @unsettled.items())
+  claim takes_from_front(old @unsettled.items(), result, @unsettled.items())
   claim divides(delivery.cost, delivery.quantity, needed, result)
 
   var settled: Count = 0, settlements = List<Settlement>()
   while settled < needed {
     invariant settled <= needed and @shortfall.quantity == old @shortfall.quantity - settled
     invariant divides(delivery.cost, delivery.quantity, settled, settlements)
-    invariant settles_oldest_first(old @unsettled.items(), settlements, @unsettled.items())
+    invariant takes_from_front(old @unsettled.items(), settlements, @unsettled.items())
     invariant settled == needed or settlements.size + @unsettled.size == old @unsettled.size
 
     var oldest = @unsettled.pop_front() else panic("the shortfall is made of unsettled sales")
@@ -308,7 +313,7 @@ spec fn takes_share(cost: Money, quantity: Int, earlier: [Settlement], next: Set
 
 // The settlements clear sales from the front of the queue, and then perhaps part of one more. The
 // rest wait as they were.
-spec fn settles_oldest_first(
+spec fn takes_from_front(
   before: [Provisional],
   settlements: [Settlement],
   after: [Provisional],
