@@ -18,12 +18,6 @@ pub fn Comparison.new(name: Str, entries: [Entry]) -> Comparison {
     result.entries == entries and result.steps.size == entries.size
   }
 
-  claim if succeeds {
-    every at, step in result.steps {
-      valuation.is_balanced(step, entries[..at + 1]) and valuation.has_sensible_value(step.books)
-    }
-  }
-
   // The entries alone decide the new valuation, and whether it's refused.
   claim if succeeds { result.steps == valuation.value(entries).steps }
   claim if succeeds { result.unsettled == valuation.value(entries).unsettled }

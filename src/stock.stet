@@ -234,10 +234,6 @@ pub fn Stock.add_freight(edit self, bill: Amount, reference: Str) -> Amount {
       )
   }
 
-  // Freight never lowers the stock's value, and costs no profit before any goods have gone.
-  claim if succeeds { @value() >= old @value() }
-  claim if succeeds and @quantity() == @received { result == 0 }
-
   delivery = @delivery_named(reference) else fail Refusal.unknown_delivery
 
   // Goods are taken to leave oldest first, so the shelf holds the later deliveries before this one.

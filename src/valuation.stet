@@ -207,13 +207,13 @@ fn Account.book(edit self, spent: Money, gone: Money) {
 
 // The step has the count and the spending that these entries add up to, and accounts for every
 // cent.
-pub spec fn is_balanced(step: Step, entries: [Entry]) -> Bool {
+spec fn is_balanced(step: Step, entries: [Entry]) -> Bool {
   step.books.quantity == entries.sum(entry => units_added(entry.movement))
     and step.money_spent == entries.sum(entry => money_paid(entry.movement))
     and step.money_spent == step.books.stock_value + step.books.goods_gone
 }
 
-pub spec fn has_sensible_value(books: Books) -> Bool {
+spec fn has_sensible_value(books: Books) -> Bool {
   if books.quantity == 0 {
     books.stock_value == 0
   } else if books.quantity > 0 {
