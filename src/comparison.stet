@@ -31,6 +31,13 @@ pub fn Comparison.new(name: Str, entries: [Entry]) -> Comparison {
 // Returns the position of the last entry. An item is only listed if it has one.
 pub fn Comparison.last(self) -> Int { @entries.size - 1 }
 
+pub fn Comparison.final_step(self) -> read Step { @steps[@last()] }
+
+// Returns none if they had grown too large.
+pub fn Comparison.final_old_books(self) -> Books? { @old_books.get(@last()) }
+
+pub fn Comparison.final_profit_overstated(self) -> Money? { @profit_overstated(@last()) }
+
 // Returns the position of the first entry after which the two valuations differ.
 pub fn Comparison.first_divergence(self) -> Int? {
   claim match result {

@@ -1,12 +1,10 @@
 // Keeps each month's figures, and decides to which month a late cost is posted.
 import ./calendar { Date, Month, month_of }
 import ./movement { Money }
+import ./sums { Cents }
 
 // A month closes at the end of this day of the next one, or at its own end for 0.
 pub type ClosingDay = Int where 0 <= it <= 28, "must be from 0 to 28"
-
-// Many items' figures can add up to more than a Money holds.
-pub type Cents = i128
 
 // How much some rows changed each figure.
 pub data Change {

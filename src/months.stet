@@ -2,9 +2,10 @@
 import ./calendar { Month, month_of }
 import ./comparison { Comparison }
 import ./corrections
-import ./ledger { Cents, Change, ClosingDay, Figures, Ledger }
+import ./ledger { Change, ClosingDay, Figures, Ledger }
 import ./movement { Books, Entry, Money }
 import ./rules
+import ./sums { Cents }
 
 // The stock value is at the month's end.
 pub data MonthLine { month: Month, stock_value: Cents, figures: Figures }

@@ -61,7 +61,7 @@ fn month_lines(items: [Comparison], close: ClosingDay?) -> List<(time.YearMonth,
 test "restating never makes or loses a cent" (histories: [History; 3], close: ClosingDay?) {
   items = dated_items(histories)
   expect month_lines(items, close).sum(((_, words)) => Money.read(words[5]) else panic("it fits"))
-    == items.sum(item => item.steps[item.last()].books.goods_gone)
+    == items.sum(item => item.final_step().books.goods_gone)
 }
 
 test "rows dated after a month's closing never change its line" (

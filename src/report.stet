@@ -2,10 +2,11 @@
 import unicode
 import ./calendar { month_text }
 import ./comparison { Comparison }
-import ./ledger { Cents, ClosingDay, Figures }
+import ./ledger { ClosingDay, Figures }
 import ./months { MonthLine, Posting }
 import ./movement { Books, Money, Movement }
 import ./stock { Settlement }
+import ./sums { Cents, total }
 
 type UnitCost = Decimal(4)
 
@@ -20,13 +21,12 @@ fn valuations(items: [Comparison]) -> Text {
   ]
 
   for item in items {
-    step = item.steps[item.last()]
-    rows.push([item.name, "old"] + books_cells(item.old_books.get(item.last())))
+    step = item.final_step()
+    rows.push([item.name, "old"] + books_cells(item.final_old_books()))
     rows.push(["", "new"] + books_cells(step.books) + [money(step.money_spent)])
   }
 
-  old_books = items.map(item => item.old_books.get(item.last()))
-  steps = items.map(item => item.steps[item.last()])
+  old_books = items.map(item => item.final_old_books())
   rows.push([
     "Total",
     "old",
@@ -40,9 +40,9 @@ fn valuations(items: [Comparison]) -> Text {
     "new",
     "",
     "",
-    money(total(steps.map(step => some(step.books.stock_value)))),
-    money(total(steps.map(step => some(step.books.goods_gone)))),
-    money(total(steps.map(step => some(step.money_spent)))),
+    money(total(items.map(item => some(item.final_step().books.stock_value)))),
+    money(total(items.map(item => some(item.final_step().books.goods_gone)))),
+    money(total(items.map(item => some(item.final_step().money_spent)))),
   ])
 
   unicode.format_table(rows, [:left, :left, :right, :right, :right, :right, :right])
@@ -63,11 +63,11 @@ fn divergences(items: [Comparison]) -> Text {
       item.name,
       "line {entry.line}: {describe(entry.movement)}",
       money(item.profit_overstated(at)),
-      money(item.profit_overstated(item.last())),
+      money(item.final_profit_overstated()),
     ])
   }
 
-  rows.push(["Total", "", "", money(total(items.map(item => item.profit_overstated(item.last()))))])
+  rows.push(["Total", "", "", money(total(items.map(item => item.final_profit_overstated())))])
   unicode.format_table(rows, [:left, :left, :right, :right])
 }
 
@@ -235,20 +235,8 @@ fn unit_cost(books: Books) -> Text {
 
 fn money(amount: Money?) -> Text { (amount else return too_large).text().with_commas() }
 
-fn cents(amount: Cents?) -> Text {
-  money(Money.units(Int.of(amount else return too_large) else return too_large))
-}
-
-// Returns none if any of the amounts is too large, or their total is.
-fn total(amounts: [Money?]) -> Money? {
-  var sum: Cents = 0
-  for amount in amounts { sum += (try amount).units }
-  Money.units(try Int.of(sum))
-}
+fn cents(amount: Cents?) -> Text { money(sums.to_money(amount)) }
 
 expect unit_cost(Books { quantity: 3, stock_value: 0.20 }) == "0.0667"
 expect unit_cost(Books { quantity: -1, stock_value: 1234 }) == "-1,234.0000"
 expect unit_cost(Books { quantity: 1, stock_value: 90_000_000_000_000_000 }) == too_large
-expect total([1.50, -2]) == -0.50
-expect total([1, none]) is none
-expect total([90_000_000_000_000_000, 90_000_000_000_000_000]) is none
