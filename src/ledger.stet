@@ -16,6 +16,15 @@ pub data Change {
 
 pub data Figures { change: Change = Change {}, moved: Cents = 0 }
 
+pub fn Figures.restated_gone(self) -> Cents { @change.goods_gone + @moved }
+
+// Returns none if the old figures were too large.
+pub fn Figures.profit_overstated(self) -> Cents? { @restated_gone() - (try @change.old_gone) }
+
+pub fn Figures.plus(self, other: Figures) -> Figures {
+  Figures { change: @change.plus(other.change), moved: @moved + other.moved }
+}
+
 pub type Ledger {
   pub readonly close: ClosingDay?,  // With none, no month closes.
   pub readonly first: Month,

@@ -1,8 +1,9 @@
 // Restates all the items' costs by month.
-import ./calendar { Month, month_of }
+import ./calendar { Date, Month, month_of }
 import ./comparison { Comparison }
 import ./corrections
 import ./ledger { Change, ClosingDay, Figures, Ledger }
+import ./lot { Lot }
 import ./movement { Books, Entry, Money }
 import ./rules
 import ./sums { Cents }
@@ -13,9 +14,17 @@ pub data MonthLine { month: Month, stock_value: Cents, figures: Figures }
 // A part of an entry's cost that belongs to an earlier month.
 pub data Posting { item: Text, entry: Entry, belongs_to: Month, posted_to: Month, amount: Money }
 
-pub data Restatement { months: List<MonthLine> = [], journal: List<Posting> = [] }
+// The goods of a sale or a return that still wait for their delivery, at their provisional cost.
+pub data Unsettled { item: Text, line: Int, date: Date, goods: Lot }
 
-// Every entry has to have a date. The journal is ordered by line, and then by month.
+pub data Restatement {
+  months: List<MonthLine> = [],
+  total: Figures = Figures {},
+  journal: List<Posting> = [],      // This is ordered by line, and then by month.
+  unsettled: List<Unsettled> = [],  // This is ordered by line.
+}
+
+// Every entry has to have a date.
 pub fn restate(items: [Comparison], close: ClosingDay?) -> Restatement {
   require items.all(item => item.steps.size == item.entries.size)
 
@@ -45,7 +54,8 @@ pub fn restate(items: [Comparison], close: ClosingDay?) -> Restatement {
   }
 
   journal.sort_by_int(posting => posting.entry.line)
-  Restatement { months: lines_of(books), journal }
+  months = lines_of(books)
+  Restatement { months, total: total_of(months), journal, unsettled: unsettled_in(items) }
 }
 
 spec fn goods_gone(items: [Comparison]) -> Int {
@@ -89,4 +99,23 @@ fn lines_of(books: Ledger) -> List<MonthLine> {
   }
 
   lines
+}
+
+fn total_of(lines: [MonthLine]) -> Figures {
+  var total = Figures {}
+  for line in lines { total = total.plus(line.figures) }
+  total
+}
+
+fn unsettled_in(items: [Comparison]) -> List<Unsettled> {
+  var waiting = List<Unsettled>()
+  for item in items {
+    for sale in item.unsettled {
+      date = movement.on_line(item.entries, sale.line).day()
+      waiting.push(Unsettled { item: item.name, line: sale.line, date, goods: sale.goods })
+    }
+  }
+
+  waiting.sort_by_int(sale => sale.line)
+  waiting
 }

@@ -3,7 +3,7 @@ import unicode
 import ./calendar { month_text }
 import ./comparison { Comparison }
 import ./ledger { ClosingDay, Figures }
-import ./months { MonthLine, Posting }
+import ./months { MonthLine, Posting, Unsettled }
 import ./movement { Books, Money, Movement }
 import ./stock { Settlement }
 import ./sums { Cents, total }
@@ -74,13 +74,13 @@ fn divergences(items: [Comparison]) -> Text {
 // Returns the months' table, and then the journal and the unsettled sales unless they're empty.
 pub fn by_month(items: [Comparison], close: ClosingDay?) -> Text {
   restated = months.restate(items, close)
-  var tables = month_table(restated.months)
+  var tables = month_table(restated.months, restated.total)
   if not restated.journal.is_empty() { tables += "\n{journal_table(restated.journal)}" }
-  if unsettled_table(items) is some(text) { tables += "\n{text}" }
+  if not restated.unsettled.is_empty() { tables += "\n{unsettled_table(restated.unsettled)}" }
   tables
 }
 
-fn month_table(lines: [MonthLine]) -> Text {
+fn month_table(lines: [MonthLine], all: Figures) -> Text {
   var rows: List<List<Text>> = [
     [
       "Month",
@@ -94,13 +94,8 @@ fn month_table(lines: [MonthLine]) -> Text {
     ],
   ]
 
-  var all = Figures {}
   for line in lines {
     rows.push(month_cells(month_text(line.month), cents(line.stock_value), line.figures))
-    all = Figures {
-      change: all.change.plus(line.figures.change),
-      moved: all.moved + line.figures.moved,
-    }
   }
 
   rows.push(month_cells("Total", "", all))
@@ -108,17 +103,15 @@ fn month_table(lines: [MonthLine]) -> Text {
 }
 
 fn month_cells(title: Str, stock_value: Str, figures: Figures) -> List<Text> {
-  change = figures.change
-  restated_gone = change.goods_gone + figures.moved
   [
     title,
-    cents(change.money_spent),
+    cents(figures.change.money_spent),
     stock_value,
-    cents(change.goods_gone),
+    cents(figures.change.goods_gone),
     cents(figures.moved),
-    cents(restated_gone),
-    cents(change.old_gone),
-    cents(change.old_gone.map(old_gone => restated_gone - old_gone)),
+    cents(figures.restated_gone()),
+    cents(figures.change.old_gone),
+    cents(figures.profit_overstated()),
   ]
 }
 
@@ -141,21 +134,13 @@ fn journal_table(journal: [Posting]) -> Text {
   unicode.format_table(rows, [:right, :left, :left, :left, :left, :left, :right])
 }
 
-fn unsettled_table(items: [Comparison]) -> Text? {
-  var waiting = items.flat_map(
-    item => item.unsettled.map(
-      sale => (sale, item.name, movement.on_line(item.entries, sale.line).day())
-    )
-  )
-  if waiting.is_empty() { return none }
-  waiting.sort_by_int(((sale, _, _)) => sale.line)
-
+fn unsettled_table(unsettled: [Unsettled]) -> Text {
   var rows: List<List<Text>> = [["Line", "Date", "Item", "Unsettled", "Provisional cost"]]
-  for (sale, name, date) in waiting {
+  for sale in unsettled {
     rows.push([
       "{sale.line}",
-      "{date}",
-      name,
+      "{sale.date}",
+      sale.item,
       sale.goods.quantity.with_commas(),
       money(sale.goods.cost),
     ])
