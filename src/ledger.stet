@@ -105,3 +105,12 @@ pub fn Change.plus(self, other: Change) -> Change {
     old_gone: if @old_gone is some(a) and other.old_gone is some(b) { a + b } else { none },
   }
 }
+
+pub fn Change.minus(self, other: Change) -> Change {
+  Change {
+    money_spent: @money_spent - other.money_spent,
+    stock_value: @stock_value - other.stock_value,
+    goods_gone: @goods_gone - other.goods_gone,
+    old_gone: if @old_gone is some(a) and other.old_gone is some(b) { a - b } else { none },
+  }
+}

@@ -4,7 +4,7 @@ import ./comparison { Comparison }
 import ./corrections
 import ./ledger { Change, ClosingDay, Figures, Ledger }
 import ./lot { Lot }
-import ./movement { Books, Entry, Money }
+import ./movement { Entry, Money }
 import ./rules
 import ./sums { Cents }
 
@@ -35,26 +35,29 @@ pub fn restate(items: [Comparison], close: ClosingDay?) -> Restatement {
   first = items.map(item => month_of(item.entries[0].day())).min() else return Restatement {}
   last = items.map(item => month_of(item.entries[item.last()].day())).max() else never
 
-  var books = Ledger(first, last, close), journal = List<Posting>()
+  var ledger = Ledger(first, last, close), journal = List<Posting>()
   for done, item in items {
-    invariant books.goods_gone() == goods_gone(items[..done])
+    invariant ledger.goods_gone() == goods_gone(items[..done])
 
+    var before = Change {}
     for at, entry in item.entries {
-      invariant books.goods_gone()
-        == goods_gone(items[..done]) + rules.latest_books(item.steps[..at]).goods_gone.units
+      invariant before.goods_gone == rules.latest_books(item.steps[..at]).goods_gone.units
+      invariant ledger.goods_gone() == goods_gone(items[..done]) + before.goods_gone
 
-      books.enter(entry.day(), change_at(item, at))
+      after = change_up_to(item, at)
+      ledger.enter(entry.day(), after.minus(before))
+      before = after
     }
 
     for found in corrections.find(item.entries, item.steps) {
       (entry, belongs_to, amount) = (item.entries[found.at], found.belongs_to, found.amount)
-      posted_to = books.post(entry.day(), belongs_to, amount)
+      posted_to = ledger.post(entry.day(), belongs_to, amount)
       journal.push(Posting { item: item.name, entry, belongs_to, posted_to, amount })
     }
   }
 
   journal.sort_by_int(posting => posting.entry.line)
-  months = lines_of(books)
+  months = lines_of(ledger)
   Restatement { months, total: total_of(months), journal, unsettled: unsettled_in(items) }
 }
 
@@ -62,36 +65,27 @@ spec fn goods_gone(items: [Comparison]) -> Int {
   items.sum(item => rules.latest_books(item.steps).goods_gone.units)
 }
 
-fn change_at(item: Comparison, at: Int) -> Change {
-  (books, spent) = (item.steps[at].books, item.steps[at].money_spent)
-  (before, spent_before) = if at == 0 {
-    (Books {}, Money.units(0))
-  } else {
-    (item.steps[at - 1].books, item.steps[at - 1].money_spent)
-  }
-
+// How much an item's rows have changed each figure, up to and including the one at this position.
+fn change_up_to(item: Comparison, at: Int) -> Change {
+  step = item.steps[at]
   Change {
-    money_spent: rise(spent_before, spent),
-    stock_value: rise(before.stock_value, books.stock_value),
-    goods_gone: rise(before.goods_gone, books.goods_gone),
-    old_gone: item.old_books.get(at).map(old_books => {
-      rise(if at == 0 { 0 } else { item.old_books[at - 1].goods_gone }, old_books.goods_gone)
-    }),
+    money_spent: step.money_spent.units,
+    stock_value: step.books.stock_value.units,
+    goods_gone: step.books.goods_gone.units,
+    old_gone: item.old_books.get(at).map(books => i128(books.goods_gone.units)),
   }
 }
 
-fn rise(before: Money, after: Money) -> Cents { i128(after.units) - before.units }
-
-fn lines_of(books: Ledger) -> List<MonthLine> {
+fn lines_of(ledger: Ledger) -> List<MonthLine> {
   claim result.sum(line => line.figures.moved) == 0
-  claim result.sum(line => line.figures.change.goods_gone) == books.goods_gone()
+  claim result.sum(line => line.figures.change.goods_gone) == ledger.goods_gone()
 
   var so_far = Change {}, lines = List<MonthLine>()
-  for at, figures in books.months {
-    invariant lines.sum(line => line.figures.moved) == books.months[..at].sum(done => done.moved)
+  for at, figures in ledger.months {
+    invariant lines.sum(line => line.figures.moved) == ledger.months[..at].sum(done => done.moved)
 
     so_far = so_far.plus(figures.change)
-    var line = MonthLine { month: books.first + at, stock_value: so_far.stock_value, figures }
+    var line = MonthLine { month: ledger.first + at, stock_value: so_far.stock_value, figures }
 
     // Once an item's old figures are too large, they're unknown even in months without its rows.
     if so_far.old_gone is none { line.figures.change.old_gone = none }

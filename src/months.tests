@@ -1,6 +1,6 @@
 import time
 import ./helpers { Event, compounding, day, entries_of, movements_of }
-import ./movement { Movement }
+import ./movement { Books, Movement }
 import ./plain_months
 import ./plain_report
 import ./report
