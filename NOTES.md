@@ -60,7 +60,8 @@ These are the ones that neither SPEC.md nor README.md gives.
 - **Names** are matched by Unicode's canonical equivalence, and the invisible characters are its default
   ignorable ones. A zero-width space is invisible, so it doesn't separate two words. In a number or a date,
   an invisible character is a mistake, though any kind of space may surround a date.
-- **Deliveries may share a reference,** even if they're of the same item, until a row names it.
+- **Deliveries may share a reference.** If two of one item do, only a later freight bill or return that
+  names it is refused.
 - **No amount may be negative,** and a sale with an amount is refused, so that nobody takes it for a cost.
 
 ### Printing
